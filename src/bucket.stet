@@ -1,0 +1,105 @@
+// The contacts that a node keeps for one range of distances.
+//
+// A full bucket favors the contacts that it already has. A stranger only gets in by challenging the
+// contact that has been quiet the longest, and only if that contact then ignores every ping.
+import ./ids { Id }
+
+// More than one, so that a single lost packet can't cost a contact its place.
+pub const pings_before_eviction = 3
+
+pub type Capacity = Int where it >= 1
+
+// Nothing has been heard from `contact` since the challenge began.
+pub data Challenge { contact: Id, stranger: Id, pings_sent: Int, deadline: Duration }
+
+pub type Bucket {
+  pub readonly capacity: Capacity,
+  pub readonly ping_timeout: Duration,
+  pub readonly contacts: List<Id> = [],  // The one that has been quiet the longest is first.
+  pub readonly challenge: Challenge? = none,
+}
+  claim @contacts.size <= @capacity
+  claim every i in 0..@contacts.size {
+    every j in 0..i { @contacts[j] != @contacts[i] }
+  }
+  claim if @challenge is some(open) {
+    @contacts.size == @capacity
+      and @contacts[0] == open.contact
+      and not @contacts.has(open.stranger)
+  }
+
+// What the node has to do or report when a ping has gone unanswered.
+pub type Verdict = ping_again(contact: Id) | evicted(contact: Id, stranger: Id)
+
+pub fn Bucket.new(capacity: Capacity, ping_timeout: Duration) -> Bucket {
+  Bucket { capacity, ping_timeout }
+}
+
+// Records a sign of life. A stranger is only added if there's room.
+pub fn Bucket.hear(edit self, peer: Id) {
+  claim every contact in old @contacts { @contacts.has(contact) }
+  claim if (old @contacts).size < @capacity { @contacts.has(peer) }
+
+  // A contact that answers is out of danger, and nobody else is put in danger.
+  claim if @challenge is some(open) { open.contact != peer and @challenge == old @challenge }
+
+  if @challenge is some(open) and open.contact == peer { @challenge = none }
+  if @contacts.find(peer) is some(at) { _ = @contacts.remove(at) }
+  if @contacts.size < @capacity { @contacts.push(peer) }
+}
+
+// Starts a challenge for a stranger that found no room, and returns the contact to ping. A bucket
+// has one challenge at a time, so a flood of strangers doesn't cause a flood of pings.
+pub fn Bucket.challenge_for(edit self, stranger: Id, now: Duration) -> Id? {
+  claim @contacts == old @contacts
+  claim if result is none { @challenge == old @challenge }
+  claim if result is some(contact) {
+    @challenge == Challenge { contact, stranger, pings_sent: 1, deadline: now + @ping_timeout }
+  }
+
+  if @challenge is not none or @contacts.size < @capacity or @contacts.has(stranger) { return none }
+  contact = @contacts[0]
+  @challenge = Challenge { contact, stranger, pings_sent: 1, deadline: now + @ping_timeout }
+  contact
+}
+
+pub spec fn Bucket.has_ignored_every_ping(self, contact: Id, now: Duration) -> Bool {
+  @challenge is some(open)
+    and open.contact == contact
+    and open.pings_sent >= pings_before_eviction
+    and now >= open.deadline
+}
+
+// Moves the challenge on, if its latest ping is overdue.
+pub fn Bucket.expire(edit self, now: Duration) -> Verdict? {
+  claim every contact in old @contacts {
+    @contacts.has(contact) == not (old self).has_ignored_every_ping(contact, now)
+  }
+
+  // A ping only counts if it's sent, and each one gets its full time.
+  claim if @challenge is some(open) and @challenge != old @challenge {
+    old @challenge is some(before)
+      and now >= before.deadline
+      and result == :ping_again(before.contact)
+      and open.contact == before.contact
+      and open.pings_sent == before.pings_sent + 1
+      and open.deadline == now + @ping_timeout
+  }
+
+  open = try @challenge
+  if now < open.deadline { return none }
+  if open.pings_sent < pings_before_eviction {
+    @challenge = Challenge {
+      ..open,
+      pings_sent: open.pings_sent + 1,
+      deadline: now + @ping_timeout,
+    }
+
+    return :ping_again(open.contact)
+  }
+
+  @challenge = none
+  _ = @contacts.remove(0)
+  @contacts.push(open.stranger)
+  :evicted(open.contact, open.stranger)
+}

@@ -1,0 +1,55 @@
+// A full bucket of 1 and 2, in which 9 has challenged 1 at time zero.
+fn challenged() -> Bucket {
+  var bucket = Bucket(2, 1s)
+  for peer in [1, 2, 9] { bucket.hear(u64(peer)) }
+  expect bucket.contacts == [1, 2]
+  expect bucket.challenge_for(9, 0s) == 1
+  bucket
+}
+
+test "a contact that's heard from moves to the back" {
+  var bucket = Bucket(3, 1s)
+  for peer in [1, 2, 3, 1, 1] { bucket.hear(u64(peer)) }
+  expect bucket.contacts == [2, 3, 1]
+}
+
+test "a contact that ignores three pings gives way to the stranger" {
+  var bucket = challenged()
+  expect bucket.expire(999ms) is none
+  expect bucket.expire(1s) == :ping_again(1)
+  expect bucket.expire(2s) == :ping_again(1)
+  expect bucket.expire(2999ms) is none
+  expect bucket.expire(3s) == :evicted(1, 9)
+  expect bucket.contacts == [2, 9]
+}
+
+test "a contact that answers any of the pings stays" {
+  var bucket = challenged()
+  for second in 1..=each(0, 1, 2) { _ = bucket.expire(1s * second) }
+  bucket.hear(1)
+  expect bucket.expire(1h) is none
+  expect bucket.contacts == [2, 1]
+}
+
+test "a node that wakes late still sends every ping" {
+  var bucket = challenged()
+  expect bucket.expire(1h) == :ping_again(1)
+  expect bucket.expire(1h) is none
+}
+
+test "another contact's answer doesn't save the one that was pinged" {
+  var bucket = challenged()
+  bucket.hear(2)
+  for second in 1..=3 { _ = bucket.expire(1s * second) }
+  expect bucket.contacts == [2, 9]
+}
+
+test "there's no challenge while there's room, for a contact, or during another" {
+  var bucket = Bucket(2, 1s)
+  bucket.hear(1)
+  expect bucket.challenge_for(9, 0s) is none
+  bucket.hear(2)
+  expect bucket.challenge_for(2, 0s) is none
+  expect bucket.challenge_for(9, 0s) == 1
+  expect bucket.challenge_for(8, 0s) is none
+}
