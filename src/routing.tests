@@ -1,0 +1,26 @@
+fn table_of(owner: Id, bucket_size: Capacity, peers: [Id]) -> Table {
+  var routes = Table(owner, bucket_size, 1s)
+  for peer in peers { routes.hear(peer) }
+  routes
+}
+
+test "each range of distances fills up by itself, and the owner is never a contact" {
+  expect table_of(0, 2, [8, 9, 10, 4, 5, 6, 0, 1]).contacts() == [1, 4, 5, 8, 9]
+}
+
+test "a stranger challenges a contact in its own bucket" {
+  var routes = table_of(0, 1, [8, 4])
+  expect routes.challenge_for(0, 0s) is none
+  expect routes.challenge_for(5, 0s) == 4
+  expect routes.expire(8, 1s) is none
+  expect routes.expire(4, 1s) == :ping_again(4)
+  expect routes.expire(4, 2s) == :ping_again(4)
+  expect routes.expire(4, 3s) == :evicted(4, 5)
+  expect routes.contacts() == [5, 8]
+}
+
+test "nearness is by exclusive or, and not by subtraction" {
+  routes = table_of(0, 8, [6, 7, 8, 9, 15])
+  expect routes.nearest(8, 4) == [8, 9, 15, 6]
+  expect routes.nearest(7, 9) == [7, 6, 15, 9, 8]
+}
