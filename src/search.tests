@@ -1,0 +1,62 @@
+// The target is 0, so a peer's identifier is also its distance.
+fn start(contacts: [Id], width: Positive = 2, parallel: Positive = 2) -> Search {
+  Search(99, 0, Limits { width, parallel, timeout: 1s }, contacts)
+}
+
+fn Search.ask_all(edit self, now: Duration = 0s) -> List<Id> {
+  var asked = List<Id>()
+  while @next_query(now) is some(peer) { asked.push(peer) }
+  asked
+}
+
+test "it asks the nearest few at once, and another as each one replies" {
+  var search = start([40, 10, 30, 20], width: 3)
+  expect search.ask_all() == [10, 20]
+  expect search.receive(20, [])
+  expect search.ask_all() == [30]
+}
+
+test "nearer peers push farther ones off the shortlist, and aren't results until they reply" {
+  var search = start([10, 20])
+  expect search.ask_all() == [10, 20]
+  expect search.receive(10, [5, 3, 5, 99])
+  expect search.shortlist() == [3, 5]
+  expect search.ask_all() == [3]
+  expect search.receive(3, [10])
+  expect search.ask_all() == [5]
+  expect search.answer() is none
+  expect search.receive(5, [])
+  expect search.answer() == [3, 5]  // 20 is still being waited for, but no longer matters.
+}
+
+test "when the whole shortlist times out, the next candidates take over" {
+  var search = start([10, 20, 30, 40])
+  _ = search.ask_all()
+  expect not search.expire(10, 999ms)
+  expect search.expire(10, 1s) and search.expire(20, 1s)
+  expect search.answer() is none
+  expect search.ask_all(1s) == [30, 40]
+  expect search.receive(40, []) and search.expire(30, 2s)
+  expect search.answer() == [40]
+}
+
+test "a late reply wins back the peer's place" {
+  var search = start([10, 20, 30])
+  _ = search.ask_all()
+  expect search.expire(10, 1s)
+  expect search.shortlist() == [20, 30]
+  expect search.receive(10, []) and search.receive(20, [])
+  expect search.answer() == [10, 20]
+}
+
+test "a reply that's repeated or wasn't asked for is ignored" {
+  var search = start([10, 20, 30])
+  _ = search.ask_all()
+  expect search.receive(10, [])
+  expect not search.receive(each(10, 30, 7), [1])
+  expect search.shortlist() == [10, 20]
+  expect not search.expire(10, 1h)
+}
+
+expect start([]).answer() == List<Id>()
+expect start([99]).answer() == List<Id>()
