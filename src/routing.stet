@@ -1,9 +1,14 @@
 // A node's routing table: one bucket of contacts for each bit of distance.
 import ./bucket { Bucket, Capacity, Verdict }
-import ./ids { Id, bucket_index, distance }
+import ./ids { Distance, Id, bucket_index, distance }
 
 pub type Table { pub readonly owner: Id, buckets: List<Bucket> }
   claim @buckets.size == 64
+
+// A run of a table's contacts, nearest to a target first, from a distance of `start` outward.
+// `next` is the distance of the first contact that didn't fit.
+pub data Page { start: Distance, peers: List<Id>, next: Distance? }
+  where next is not some(after) or after > start
 
 pub fn Table.new(owner: Id, bucket_size: Capacity, ping_timeout: Duration) -> Table {
   Table { owner, buckets: List.filled(64, Bucket(bucket_size, ping_timeout)) }
@@ -39,10 +44,13 @@ pub fn Table.expire(edit self, contact: Id, now: Duration) -> Verdict? {
   @buckets[bucket_index(@owner, contact)].expire(now)
 }
 
-// The `count` contacts that are nearest the target, nearest first.
-pub fn Table.nearest(self, target: Id, count: Size) -> List<Id> {
-  var nearest = @contacts()
-  nearest.sort_by(contact => distance(contact, target))
-  nearest.truncate(count)
-  nearest
+pub fn Table.page(self, target: Id, start: Distance, count: Int) -> Page {
+  require count >= 1
+
+  var peers = @contacts()
+  peers.retain(peer => distance(peer, target) >= start)
+  peers.sort_by(peer => distance(peer, target))
+  next = peers.get(count).map(peer => distance(peer, target))
+  peers.truncate(count)
+  Page { start, peers, next }
 }

@@ -21,6 +21,26 @@ test "a stranger challenges a contact in its own bucket" {
 
 test "nearness is by exclusive or, and not by subtraction" {
   routes = table_of(0, 8, [6, 7, 8, 9, 15])
-  expect routes.nearest(8, 4) == [8, 9, 15, 6]
-  expect routes.nearest(7, 9) == [7, 6, 15, 9, 8]
+  expect routes.page(8, 0, 4) == Page { start: 0, peers: [8, 9, 15, 6], next: 15 }
+  expect routes.page(7, 0, 9) == Page { start: 0, peers: [7, 6, 15, 9, 8], next: none }
+}
+
+type SmallCount = Int where 1 <= it <= 4
+
+test "the pages list every contact once, nearest first" (
+  owner: Id,
+  peers: List<Id>,
+  target: Id,
+  count: SmallCount,
+) {
+  routes = table_of(owner, 3, peers)
+  var listed = List<Id>(), next: Distance? = 0
+  while next is some(start) {
+    page = routes.page(target, start, count)
+    expect page.peers.size == count or page.next is none
+    listed.extend(page.peers)
+    next = page.next
+  }
+
+  expect listed == routes.contacts().sorted_by(peer => peer ^ target)
 }

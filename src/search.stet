@@ -3,7 +3,12 @@
 //
 // The search remembers every candidate that it hears of, and not just the nearest few. So when one
 // times out, the next takes its place on the shortlist, and the search goes on.
+//
+// Peers that have left linger in other peers' tables, and can fill a reply that would otherwise
+// name live ones. So a reply is a page, and a peer is asked for its next one if that could still
+// change the shortlist.
 import ./ids { Distance, Id, distance }
+import ./routing { Page }
 
 pub type Positive = Int where it >= 1
 
@@ -13,10 +18,25 @@ pub data Limits {
   timeout: Duration,
 }
 
-pub type Status = unasked | waiting(deadline: Duration) | answered | timed_out
-pub data Candidate { id: Id, status: Status = :unasked }
+// The state of the latest query to a candidate.
+pub type Status = idle | waiting(deadline: Duration) | timed_out
 
-fn Candidate.is_in_the_running(self) -> Bool { @status is not :timed_out }
+pub data Candidate {
+  id: Id,
+  has_replied: Bool = false,
+  status: Status = :idle,
+  next_page: Distance? = 0,  // This is none once it has named all of its contacts.
+}
+
+// A peer that has replied keeps its place, even if it's silent about a later page.
+fn Candidate.is_in_the_running(self) -> Bool { @has_replied or @status is not :timed_out }
+
+fn Candidate.needs_asking(self, horizon: Distance) -> Bool {
+  @status is :idle and @next_page is some(start) and start <= horizon
+}
+
+// A request for the page of a peer's contacts that begins at a distance of `start`.
+pub data Query { peer: Id, start: Distance }
 
 pub type Search {
   pub readonly owner: Id,
@@ -28,7 +48,7 @@ pub type Search {
   claim is_nearest_first(@candidates, @target)
   claim every each in @candidates { each.id != @owner }
   claim every each in @candidates {
-    if each.status is :answered { @repliers.has(each.id) }
+    if each.has_replied { @repliers.has(each.id) } else { each.next_page == 0 }
   }
   claim @candidates.count(each => each.status is :waiting(_)) <= @limits.parallel
 
@@ -40,6 +60,13 @@ spec fn is_nearest_first(candidates: [Candidate], target: Id) -> Bool {
 
 pub spec fn Search.has_candidate(self, peer: Id) -> Bool {
   any each in @candidates { each.id == peer }
+}
+
+// Whether this page was asked for and hasn't come yet.
+pub spec fn Search.awaits(self, peer: Id, start: Distance) -> Bool {
+  any each in @candidates {
+    each.id == peer and each.status is not :idle and each.next_page == start
+  }
 }
 
 pub fn Search.new(owner: Id, target: Id, limits: Limits, contacts: [Id]) -> Search {
@@ -78,43 +105,56 @@ fn Search.reach(self) -> Size {
   @candidates.size
 }
 
-// The nearest candidates that haven't timed out.
+// The nearest candidates that have replied, or still may in time.
 pub fn Search.shortlist(self) -> List<Id> {
   @candidates[..@reach()].filter(each => each.is_in_the_running()).map(each => each.id)
 }
 
-// Returns the nearest peer on the shortlist that needs asking, if there's room for another query.
-pub fn Search.next_query(edit self, now: Duration) -> Id? {
+// How far from the target a new candidate can be, and still get on the shortlist.
+fn Search.horizon(self) -> Distance {
+  listed = @shortlist()
+  if listed.size < @limits.width { return u64.max_value() }
+  distance(listed[listed.size - 1], @target)
+}
+
+// Picks the nearest peer on the shortlist that needs asking, if there's room for another query.
+pub fn Search.next_query(edit self, now: Duration) -> Query? {
   // The search never stalls: with nobody to ask, it's either over or waiting for a deadline.
   claim if result is none {
     @answer() is not none or any each in @candidates { each.status is :waiting(_) }
   }
 
-  claim if result is some(peer) {
-    @candidates.has(Candidate { id: peer, status: :waiting(now + @limits.timeout) })
+  claim if result is some(query) {
+    any each in @candidates {
+      each.id == query.peer and each.status == :waiting(now + @limits.timeout)
+    }
   }
 
   if @candidates.count(each => each.status is :waiting(_)) >= @limits.parallel { return none }
-  at = try @candidates[..@reach()].find_where(each => each.status is :unasked)
-  @candidates[at].status = :waiting(now + @limits.timeout)
-  @candidates[at].id
+  horizon = @horizon()
+  at = try @candidates[..@reach()].find_where(each => each.needs_asking(horizon))
+  edit chosen = @candidates[at]
+  chosen.status = :waiting(now + @limits.timeout)
+  Query { peer: chosen.id, start: chosen.next_page else panic("it needs asking for a page") }
 }
 
 // Takes in a reply, even a late one. Returns false for one that's repeated or wasn't asked for.
-pub fn Search.receive(edit self, peer: Id, contacts: [Id]) -> Bool {
+pub fn Search.receive(edit self, peer: Id, page: Page) -> Bool {
   claim @repliers == old @repliers + [peer]
   claim if not result { @candidates == old @candidates }
   claim if result {
-    every contact in contacts { contact == @owner or @has_candidate(contact) }
+    every contact in page.peers { contact == @owner or @has_candidate(contact) }
   }
 
   claim every each in old @candidates { each.id == peer or @candidates.has(each) }
+  claim result == (old self).awaits(peer, page.start)
+  claim not @awaits(peer, page.start)
 
   @repliers = proof_only(@repliers + [peer])
   at = @candidates.find_where(each => each.id == peer) else return false
-  if @candidates[at].status is :unasked | :answered { return false }
-  @candidates[at].status = :answered
-  for contact in contacts { @consider(contact) }
+  if @candidates[at].status is :idle or @candidates[at].next_page != page.start { return false }
+  @candidates[at] = Candidate { id: peer, has_replied: true, status: :idle, next_page: page.next }
+  for contact in page.peers { @consider(contact) }
   true
 }
 
@@ -153,6 +193,8 @@ pub fn Search.answer(self) -> List<Id>? {
     }
   }
 
-  if @candidates[..@reach()].any(each => each.status is :unasked | :waiting(_)) { return none }
-  @shortlist()
+  horizon = @horizon()
+  is_open =
+    @candidates[..@reach()].any(each => each.status is :waiting(_) or each.needs_asking(horizon))
+  if is_open { none } else { @shortlist() }
 }

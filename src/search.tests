@@ -5,27 +5,32 @@ fn start(contacts: [Id], width: Positive = 2, parallel: Positive = 2) -> Search 
 
 fn Search.ask_all(edit self, now: Duration = 0s) -> List<Id> {
   var asked = List<Id>()
-  while @next_query(now) is some(peer) { asked.push(peer) }
+  while @next_query(now) is some(query) { asked.push(query.peer) }
   asked
+}
+
+// A reply that names all of the peer's contacts.
+fn Search.reply(edit self, peer: Id, peers: [Id]) -> Bool {
+  @receive(peer, Page { start: 0, peers, next: none })
 }
 
 test "it asks the nearest few at once, and another as each one replies" {
   var search = start([40, 10, 30, 20], width: 3)
   expect search.ask_all() == [10, 20]
-  expect search.receive(20, [])
+  expect search.reply(20, [])
   expect search.ask_all() == [30]
 }
 
 test "nearer peers push farther ones off the shortlist, and aren't results until they reply" {
   var search = start([10, 20])
   expect search.ask_all() == [10, 20]
-  expect search.receive(10, [5, 3, 5, 99])
+  expect search.reply(10, [5, 3, 5, 99])
   expect search.shortlist() == [3, 5]
   expect search.ask_all() == [3]
-  expect search.receive(3, [10])
+  expect search.reply(3, [10])
   expect search.ask_all() == [5]
   expect search.answer() is none
-  expect search.receive(5, [])
+  expect search.reply(5, [])
   expect search.answer() == [3, 5]  // 20 is still being waited for, but no longer matters.
 }
 
@@ -36,7 +41,7 @@ test "when the whole shortlist times out, the next candidates take over" {
   expect search.expire(10, 1s) and search.expire(20, 1s)
   expect search.answer() is none
   expect search.ask_all(1s) == [30, 40]
-  expect search.receive(40, []) and search.expire(30, 2s)
+  expect search.reply(40, []) and search.expire(30, 2s)
   expect search.answer() == [40]
 }
 
@@ -45,17 +50,50 @@ test "a late reply wins back the peer's place" {
   _ = search.ask_all()
   expect search.expire(10, 1s)
   expect search.shortlist() == [20, 30]
-  expect search.receive(10, []) and search.receive(20, [])
+  expect search.reply(10, []) and search.reply(20, [])
   expect search.answer() == [10, 20]
 }
 
 test "a reply that's repeated or wasn't asked for is ignored" {
   var search = start([10, 20, 30])
   _ = search.ask_all()
-  expect search.receive(10, [])
-  expect not search.receive(each(10, 30, 7), [1])
+  expect search.reply(10, [])
+  expect not search.reply(each(10, 30, 7), [1])
   expect search.shortlist() == [10, 20]
   expect not search.expire(10, 1h)
+}
+
+// 10 has named 1 and 2, which then timed out, and has another contact at a distance of `next`.
+fn after_a_page_of_departed_peers(next: Distance) -> Search {
+  var search = start([10, 20])
+  _ = search.ask_all()
+  expect search.reply(20, [])
+  expect search.receive(10, Page { start: 0, peers: [1, 2], next })
+  expect search.ask_all() == [1, 2]
+  expect search.expire(1, 1s) and search.expire(2, 1s)
+  search
+}
+
+test "departed peers in a reply don't hide the live ones behind them" {
+  var search = after_a_page_of_departed_peers(3)
+  expect search.answer() is none
+  expect search.next_query(1s) == Query { peer: 10, start: 3 }
+  expect not search.receive(10, Page { start: 0, peers: [1, 2], next: 3 })  // It's a repeat.
+  expect search.receive(10, Page { start: 3, peers: [3], next: none })
+  expect search.ask_all() == [3]
+  expect search.reply(3, [])
+  expect search.answer() == [3, 10]
+}
+
+test "a page that can't change the shortlist isn't asked for" {
+  expect after_a_page_of_departed_peers(21).answer() == [10, 20]
+}
+
+test "a peer that replied stays in the answer if its next page times out" {
+  var search = after_a_page_of_departed_peers(3)
+  expect search.ask_all(1s) == [10]
+  expect search.expire(10, 2s)
+  expect search.answer() == [10, 20]
 }
 
 expect start([]).answer() == List<Id>()
