@@ -4,6 +4,14 @@ import ./ids { Distance, Id, bucket_index, distance }
 
 pub type Table { pub readonly owner: Id, buckets: List<Bucket> }
   claim @buckets.size == 64
+  claim every index, each in @buckets {
+    every contact in each.contacts { contact != @owner and bucket_index(@owner, contact) == index }
+  }
+  claim every index, each in @buckets {
+    if each.challenge is some(open) {
+      open.stranger != @owner and bucket_index(@owner, open.stranger) == index
+    }
+  }
 
 // A run of a table's contacts, nearest to a target first, from a distance of `start` outward.
 // `next` is the distance of the first contact that didn't fit.
@@ -20,11 +28,21 @@ pub spec fn Table.knows(self, peer: Id) -> Bool {
   any each in @buckets { each.contacts.has(peer) }
 }
 
+pub spec fn Table.is_challenged(self, peer: Id) -> Bool {
+  any each in @buckets { each.challenge is some(open) and open.contact == peer }
+}
+
+pub spec fn Table.has_ignored_every_ping(self, peer: Id, now: Duration) -> Bool {
+  any each in @buckets { each.has_ignored_every_ping(peer, now) }
+}
+
 // Records a sign of life. A stranger is only added if its bucket has room.
 pub fn Table.hear(edit self, peer: Id) {
   claim every contact: Id {
     if (old self).knows(contact) { @knows(contact) }
   }
+
+  claim not @is_challenged(peer)
 
   if peer != @owner { @buckets[bucket_index(@owner, peer)].hear(peer) }
 }
@@ -40,6 +58,9 @@ pub fn Table.challenge_for(edit self, stranger: Id, now: Duration) -> Id? {
 // Moves on the challenge in this contact's bucket, if its latest ping is overdue.
 pub fn Table.expire(edit self, contact: Id, now: Duration) -> Verdict? {
   require contact != @owner
+  claim every peer: Id {
+    if (old self).knows(peer) and not @knows(peer) { (old self).has_ignored_every_ping(peer, now) }
+  }
 
   @buckets[bucket_index(@owner, contact)].expire(now)
 }

@@ -1,0 +1,142 @@
+// The rules that each node follows. A node does no input or output and reads no clock: it's told of
+// each packet and timer, and returns what it wants done.
+import ./ids { Distance, Id }
+import ./routing { Page, Table }
+import ./search { Limits, Positive, Search }
+
+pub data Settings {
+  bucket_size: Positive,  // This is also the size of a page.
+  parallel: Positive,
+  query_timeout: Duration,
+  ping_timeout: Duration,
+}
+
+// Tells a node's searches apart, so that a straggling reply to one isn't taken for another's.
+pub type SearchId = Int
+
+pub type Message =
+  | ping
+  | pong
+  | find(search: SearchId, target: Id, start: Distance)
+  | found(search: SearchId, page: Page)
+
+// A timer is never canceled. One that's no longer needed does nothing when it fires.
+pub type Timer = query(search: SearchId, peer: Id) | ping(contact: Id)
+
+// What has just happened to a search.
+pub type Cause = started | replied(Id) | timed_out(Id)
+
+pub type Notice =
+  | progress(search: SearchId, cause: Cause, shortlist: List<Id>)
+  | finished(search: SearchId, answer: List<Id>)
+  | evicted(contact: Id, stranger: Id)
+
+pub type Action = send(to: Id, Message) | wake(at: Duration, Timer) | notify(Notice)
+
+pub type Node {
+  pub readonly routes: Table,
+  settings: Settings,
+  searches: Map<SearchId, Search> = Map(),
+  next_search: SearchId = 0,
+}
+
+pub fn Node.new(id: Id, settings: Settings) -> Node {
+  Node { routes: Table(id, settings.bucket_size, settings.ping_timeout), settings }
+}
+
+// Gives a new node its first contact.
+pub fn Node.introduce(edit self, peer: Id) { @routes.hear(peer) }
+
+// Starts a search for the `width` peers that are nearest the target.
+pub fn Node.start_search(
+  edit self,
+  target: Id,
+  width: Positive,
+  now: Duration,
+) -> (SearchId, List<Action>) {
+  claim identical(@routes, old @routes)
+
+  id = @next_search
+  @next_search += 1
+  limits = Limits { width, parallel: @settings.parallel, timeout: @settings.query_timeout }
+
+  // Every contact is a candidate, so there are others to try if all the nearest ones have left.
+  @searches[id] = Search(@routes.owner, target, limits, @routes.contacts())
+  (id, @advance(id, :started, now))
+}
+
+pub fn Node.receive(edit self, from: Id, message: Message, now: Duration) -> List<Action> {
+  // No packet costs a contact its place, and any packet ends a challenge to its sender.
+  claim every contact: Id {
+    if (old @routes).knows(contact) { @routes.knows(contact) }
+  }
+
+  claim not @routes.is_challenged(from)
+
+  @routes.hear(from)
+  match message {
+    // A ping starts no challenge, or pings could set each other off around the network forever.
+    :ping => [:send(from, :pong)]
+    :pong => []
+    :find(id, target, start) => {
+      var actions = @challenge_for(from, now)
+      actions.push(:send(from, :found(id, @routes.page(target, start, @settings.bucket_size))))
+      actions
+    }
+    :found(id, page) => {
+      var actions = @challenge_for(from, now)
+      if edit @searches.get(id) is some(running) and running.receive(from, page) {
+        actions.append(@advance(id, :replied(from), now))
+      }
+
+      actions
+    }
+  }
+}
+
+pub fn Node.wake(edit self, timer: Timer, now: Duration) -> List<Action> {
+  claim every contact: Id {
+    if (old @routes).knows(contact) and not @routes.knows(contact) {
+      (old @routes).has_ignored_every_ping(contact, now)
+    }
+  }
+
+  match timer {
+    :query(id, peer) => {
+      edit running = @searches.get(id) else return []
+      if running.expire(peer, now) { @advance(id, :timed_out(peer), now) } else { [] }
+    }
+    :ping(contact) => match @routes.expire(contact, now) {
+      none => []
+      some(:ping_again(silent)) => @ping(silent, now)
+      some(:evicted(silent, stranger)) => [:notify(:evicted(silent, stranger))]
+    }
+  }
+}
+
+fn Node.challenge_for(edit self, stranger: Id, now: Duration) -> List<Action> {
+  contact = @routes.challenge_for(stranger, now) else return []
+  @ping(contact, now)
+}
+
+fn Node.ping(self, contact: Id, now: Duration) -> List<Action> {
+  [:send(contact, :ping), :wake(now + @settings.ping_timeout, :ping(contact))]
+}
+
+// Reports a change to a search, and then either ends it or sends all the queries that it can.
+fn Node.advance(edit self, id: SearchId, cause: Cause, now: Duration) -> List<Action> {
+  edit running = @searches.get(id) else panic("only a running search changes")
+  var actions: List<Action> = [:notify(:progress(id, cause, running.shortlist()))]
+  if running.answer() is some(answer) {
+    actions.push(:notify(:finished(id, answer)))
+    _ = @searches.swap_remove(id)
+    return actions
+  }
+
+  while running.next_query(now) is some(query) {
+    actions.push(:send(query.peer, :find(id, running.target, query.start)))
+    actions.push(:wake(now + running.limits.timeout, :query(id, query.peer)))
+  }
+
+  actions
+}

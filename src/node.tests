@@ -1,0 +1,66 @@
+// Node 0, whose buckets hold one contact each.
+fn node_knowing(contacts: [Id]) -> Node {
+  var node = Node(0, Settings { bucket_size: 1, parallel: 2, query_timeout: 1s, ping_timeout: 5s })
+  for contact in contacts { node.introduce(contact) }
+  node
+}
+
+fn last_page(search: SearchId, peers: [Id]) -> Message {
+  :found(search, Page { start: 0, peers, next: none })
+}
+
+test "a node answers a query with its nearest contacts, and remembers who asked" {
+  var node = node_knowing([4, 8])
+  expect node.receive(1, :find(7, 9, 0), 0s)
+    == [:send(1, :found(7, Page { start: 0, peers: [8], next: 8 }))]
+  expect node.routes.contacts() == [1, 4, 8]
+}
+
+test "a search sends queries, and ends after a reply and a timeout" {
+  var node = node_knowing([4, 8])
+  (id, actions) = node.start_search(9, 2, 0s)
+  expect actions == [
+    :notify(:progress(id, :started, [8, 4])),
+    :send(8, :find(id, 9, 0)),
+    :wake(1s, :query(id, 8)),
+    :send(4, :find(id, 9, 0)),
+    :wake(1s, :query(id, 4)),
+  ]
+  expect node.receive(4, last_page(id, []), 5ms) == [:notify(:progress(id, :replied(4), [8, 4]))]
+  expect node.receive(4, last_page(id, []), 6ms).is_empty()
+  expect node.wake(:query(id, 4), 1s).is_empty()
+  expect node.wake(:query(id, 8), 1s)
+    == [:notify(:progress(id, :timed_out(8), [4])), :notify(:finished(id, [4]))]
+  expect node.routes.contacts() == [4, 8]  // A query that times out evicts nobody.
+}
+
+test "a straggling reply to one search doesn't count for the next" {
+  var node = node_knowing([8])
+  (first, _) = node.start_search(9, 1, 0s)
+  _ = node.wake(:query(first, 8), 1s)
+  (second, _) = node.start_search(9, 1, 1s)
+  expect node.receive(8, last_page(first, []), 1.5s).is_empty()
+  expect node.wake(:query(second, 8), 2s).has(:notify(:finished(second, [])))
+}
+
+test "a stranger replaces a contact that ignores three pings" {
+  var node = node_knowing([8])
+  expect node.receive(9, :find(0, 9, 0), 0s)[..2] == [:send(8, :ping), :wake(5s, :ping(8))]
+  expect node.wake(:ping(8), 5s) == [:send(8, :ping), :wake(10s, :ping(8))]
+  expect node.wake(:ping(8), 10s) == [:send(8, :ping), :wake(15s, :ping(8))]
+  expect node.wake(:ping(8), 15s) == [:notify(:evicted(8, 9))]
+  expect node.routes.contacts() == [9]
+}
+
+test "any packet from a pinged contact keeps its place" {
+  var node = node_knowing([8])
+  _ = node.receive(9, :find(0, 9, 0), 0s)
+  _ = node.receive(8, each(Message.pong, Message.ping, Message.find(0, 1, 0), last_page(5, [])), 1s)
+  for round in 1..=3 { expect node.wake(:ping(8), 5s * round).is_empty() }
+  expect node.routes.contacts() == [8]
+}
+
+test "a stranger's ping is answered, and starts no challenge" {
+  var node = node_knowing([8])
+  expect node.receive(9, :ping, 0s) == [:send(9, :pong)]
+}
