@@ -1,0 +1,191 @@
+// A simulated network of nodes, with departures, slow replies and repeated packets. Its clock is
+// simulated too, so the same seed always gives the same run.
+import random
+import ./ids { Id }
+import ./node { Action, Cause, Message, Node, Notice, SearchId, Settings, Timer }
+import ./search { Positive }
+
+pub type Percent = Int where 0 <= it <= 100
+
+// The default is a calm network, where every packet arrives once and at once.
+pub data Conditions {
+  min_latency: Duration = 0s,
+  max_latency: Duration = 0s,
+  slow_percent: Percent = 0,    // The share of replies that are held up.
+  slow_delay: Duration = 0s,    // The longest that a reply is held up.
+  repeat_percent: Percent = 0,  // The share of packets that arrive twice.
+} where 0s <= min_latency <= max_latency, slow_delay >= 0s
+
+pub fn Conditions.slowest_round_trip(self) -> Duration { @max_latency * 2 + @slow_delay }
+
+pub data Tally {
+  packets: Int = 0,
+  slow: Int = 0,
+  repeated: Int = 0,
+  departures: Int = 0,
+  evictions: Int = 0,
+}
+
+type Event = packet(from: Id, Message) | timer(Timer) | departure
+
+// `order` breaks ties, so that events at the same time happen in the order they were scheduled.
+data Scheduled { at: Duration, order: Int, peer: Id, event: Event }
+
+fn is_earlier(a: Scheduled, b: Scheduled) -> Bool { (a.at, a.order) < (b.at, b.order) }
+
+pub type Network {
+  pub conditions: Conditions = Conditions {},
+  pub tally: Tally = Tally {},
+  pub readonly settings: Settings,
+  pub readonly now: Duration = 0s,
+  pub readonly nodes: Map<Id, Node> = Map(),  // A node that departs is removed.
+  queue: Heap<Scheduled> = Heap(),
+  scheduled: Int = 0,
+  rng: random.Rng,
+}
+
+// One moment in a search, timed from its start.
+pub data Step { elapsed: Duration, cause: Cause, shortlist: List<Id> }
+pub data Trace { steps: List<Step>, answer: List<Id> }
+
+pub fn Network.new(settings: Settings, take rng: random.Rng) -> Network {
+  Network { settings, rng }
+}
+
+pub fn Network.add(edit self, id: Id, contacts: [Id]) {
+  require not @nodes.has(id)
+
+  var added = Node(id, @settings)
+  for contact in contacts { added.introduce(contact) }
+  @nodes[id] = added
+}
+
+// The peer will leave without a word to anyone.
+pub fn Network.depart_after(edit self, peer: Id, delay: Duration) {
+  require delay >= 0s
+
+  @schedule(@now + delay, peer, :departure)
+}
+
+// Runs the whole network until this search ends. Packets that are still on their way then stay
+// queued, and arrive during whatever comes next. The searcher mustn't depart meanwhile.
+pub fn Network.search(edit self, searcher: Id, target: Id, width: Positive) -> Trace {
+  began = @now
+  (wanted, first) = @start_search(searcher, target, width)
+  var steps = List<Step>(), peer = searcher, notices = first
+  loop {
+    if peer == searcher {
+      for notice in take notices {
+        match take notice {
+          :progress(id, cause, shortlist) => if id == wanted {
+            steps.push(Step { elapsed: @now - began, cause, shortlist })
+          }
+          :finished(id, answer) => if id == wanted { return Trace { steps, answer } }
+          :evicted(_, _) => {}
+        }
+      }
+    }
+
+    next = @queue.pop(is_earlier) else panic("a running search always has a timer queued")
+    peer = next.peer
+    notices = @handle(next)
+  }
+}
+
+pub fn Network.run_for(edit self, time: Duration) {
+  require time >= 0s
+
+  end = @now + time
+  while @queue.peek() is some(first) and first.at <= end { @run_next() }
+  @now = end
+}
+
+pub fn Network.run_until_quiet(edit self) {
+  while not @queue.is_empty() { @run_next() }
+}
+
+fn Network.run_next(edit self) {
+  _ = @handle(@queue.pop(is_earlier) else panic("the queue isn't empty"))
+}
+
+fn Network.start_search(
+  edit self,
+  searcher: Id,
+  target: Id,
+  width: Positive,
+) -> (SearchId, List<Notice>) {
+  edit starting = @nodes.get(searcher) else panic("the searcher is in the network")
+  (id, actions) = starting.start_search(target, width, @now)
+  (id, @perform(searcher, actions))
+}
+
+// Gives an event to its node, and returns what that node has to report.
+fn Network.handle(edit self, next: Scheduled) -> List<Notice> {
+  @now = next.at
+  edit present = @nodes.get(next.peer) else return []  // It has departed.
+  match next.event {
+    :packet(from, message) => {
+      actions = present.receive(from, message, @now)
+      @perform(next.peer, actions)
+    }
+    :timer(timer) => {
+      actions = present.wake(timer, @now)
+      @perform(next.peer, actions)
+    }
+    :departure => {
+      _ = @nodes.swap_remove(next.peer)
+      @tally.departures += 1
+      []
+    }
+  }
+}
+
+fn Network.perform(edit self, peer: Id, take actions: List<Action>) -> List<Notice> {
+  var notices = List<Notice>()
+  for action in take actions {
+    match take action {
+      :send(to, message) => @send(peer, to, message)
+      :wake(at, timer) => @schedule(at, peer, :timer(timer))
+      :notify(notice) => {
+        if notice is :evicted(_, _) { @tally.evictions += 1 }
+        notices.push(notice)
+      }
+    }
+  }
+
+  notices
+}
+
+fn Network.send(edit self, from: Id, to: Id, take message: Message) {
+  @tally.packets += 1
+  var arrival = @now + @latency()
+  if message is :pong | :found(_, _) and @happens(@conditions.slow_percent) {
+    @tally.slow += 1
+    arrival += between(edit @rng, 0s, @conditions.slow_delay)
+  }
+
+  if @happens(@conditions.repeat_percent) {
+    @tally.repeated += 1
+    @schedule(arrival + @latency(), to, :packet(from, message))
+  }
+
+  @schedule(arrival, to, :packet(from, message))
+}
+
+fn Network.schedule(edit self, at: Duration, peer: Id, take event: Event) {
+  @queue.push(Scheduled { at, order: @scheduled, peer, event }, is_earlier)
+  @scheduled += 1
+}
+
+fn Network.latency(edit self) -> Duration {
+  between(edit @rng, @conditions.min_latency, @conditions.max_latency)
+}
+
+fn Network.happens(edit self, percent: Percent) -> Bool { @rng.below(100) < percent }
+
+// A random time from `low` to `high`, in whole milliseconds above `low`.
+pub fn between(edit rng: random.Rng, low: Duration, high: Duration) -> Duration {
+  require low <= high
+
+  low + Duration.from_ms(rng.between(0, (high - low).ms()))
+}
