@@ -1,0 +1,78 @@
+// Builds the network that the command searches: peers join it while it's calm, and then the faults
+// begin.
+import random
+import ./ids { Id }
+import ./joining
+import ./network { Conditions, Network, Percent }
+import ./node { Settings }
+import ./search { Positive }
+
+pub type Bits = Int where 1 <= it <= 64
+
+const min_latency = 10ms
+const max_latency = 50ms
+
+// The first search starts halfway through this, so some peers leave before it and some during it.
+const departure_period = 2s
+
+pub data Plan {
+  peers: Positive,
+  bits: Bits,
+  bucket_size: Positive,
+  parallel: Positive,
+  timeout: Duration,
+  departure_percent: Percent,
+  slow_percent: Percent,
+  slow_delay: Duration,
+  repeat_percent: Percent,
+  seed: Int,
+} where has_room(bits, peers), timeout > 0s, slow_delay >= 0s
+
+pub fn largest_id(bits: Bits) -> Id { u64.max_value() >> (64 - bits) }
+
+pub fn has_room(bits: Bits, peers: Positive) -> Bool { u64(peers - 1) <= largest_id(bits) }
+
+// The searcher is the first peer to have joined, and never departs.
+pub data Scenario { world: Network, searcher: Id }
+
+pub fn prepare(plan: Plan) -> Scenario {
+  faults = Conditions {
+    min_latency,
+    max_latency,
+    slow_percent: plan.slow_percent,
+    slow_delay: plan.slow_delay,
+    repeat_percent: plan.repeat_percent,
+  }
+
+  // A query that times out costs little, so it can be impatient. An eviction can't be undone, so a
+  // ping outwaits the slowest reply, and only a peer that has left can fail one.
+  settings = Settings {
+    bucket_size: plan.bucket_size,
+    parallel: plan.parallel,
+    query_timeout: plan.timeout,
+    ping_timeout: max(plan.timeout, faults.slowest_round_trip()),
+  }
+
+  var rng = random.stream(plan.seed, 0), world = Network(settings, random.stream(plan.seed, 1))
+  peers = draw_ids(edit rng, plan.peers, plan.bits)
+  for at, peer in peers {
+    joining.join(edit world, peer, rng.choice(peers[..at]), plan.bits)
+  }
+
+  world.conditions = faults
+  world.tally = network.Tally {}
+  for peer in rng.sample(peers[1..], (peers.size - 1) * plan.departure_percent / 100) {
+    world.depart_after(peer, network.between(edit rng, 0s, departure_period))
+  }
+
+  world.run_for(departure_period / 2)
+  Scenario { world, searcher: peers[0] }
+}
+
+fn draw_ids(edit rng: random.Rng, count: Positive, bits: Bits) -> List<Id> {
+  require has_room(bits, count)
+
+  var drawn = Set<Id>()
+  while drawn.size < count { drawn.add(rng.next() & largest_id(bits)) }
+  drawn.keys()
+}

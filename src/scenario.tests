@@ -1,0 +1,44 @@
+const plan = Plan {
+  peers: 101,
+  bits: 12,
+  bucket_size: 4,
+  parallel: 3,
+  timeout: 500ms,
+  departure_percent: 30,
+  slow_percent: 0,
+  slow_delay: 0s,
+  repeat_percent: 0,
+  seed: 1,
+}
+
+expect largest_id(1) == 1 and largest_id(12) == 0xfff and largest_id(64) == u64.max_value()
+expect has_room(4, 16) and not has_room(4, 17) and has_room(64, Int.max_value())
+
+test "some peers leave before the first search, and the rest after it starts" {
+  var world = prepare(plan).world
+  expect 0 < world.tally.departures < 30
+  world.run_until_quiet()
+  expect world.tally.departures == 30 and world.nodes.size == 71
+}
+
+test "the searcher stays when everyone else leaves" {
+  var made = prepare(Plan { ..plan, departure_percent: 100 })
+  made.world.run_until_quiet()
+  expect made.world.nodes.keys() == [made.searcher]
+  expect made.world.search(made.searcher, 0, 4).answer.is_empty()
+}
+
+test "a network can use every identifier" {
+  world = prepare(Plan { ..plan, peers: 8, bits: 3, departure_percent: 0 }).world
+  expect world.nodes.keys().sorted() == [0, 1, 2, 3, 4, 5, 6, 7]
+}
+
+test "after three in ten peers have left, searches still find the nearest of the rest" {
+  var made = prepare(Plan { ..plan, bucket_size: 8, seed: each(1..=5) })
+  made.world.run_until_quiet()
+  others = made.world.nodes.keys().filter(peer => peer != made.searcher)
+  for target in 0..4096 by 97 {
+    expect made.world.search(made.searcher, u64(target), 8).answer
+      == others.sorted_by(peer => peer ^ u64(target))[..8]
+  }
+}
