@@ -1,3 +1,5 @@
+import ./scenario { Plan }
+
 // Peers 8, 4, 2 and 1 each know only the next one, and every packet takes 10 ms.
 fn chain() -> Network {
   settings = Settings { bucket_size: 2, parallel: 2, query_timeout: 100ms, ping_timeout: 1s }
@@ -58,4 +60,158 @@ test "running for a time handles just the events that are due" {
   expect network.now == 2s and network.nodes.keys().sorted() == [2, 4, 8]
   network.run_until_quiet()
   expect network.now == 3s and network.nodes.keys().sorted() == [4, 8]
+}
+
+// The audit checks the rules from outside the nodes, by the packets that they send and receive,
+// while many of them search at once.
+data SentQuery { peer: Id, start: u64, at: Duration, is_answered: Bool = false }
+
+data Watched { target: Id, heard_of: Set<Id>, queries: List<SentQuery> = [] }
+
+type Audit {
+  world: Network,
+  running: Map<(Id, SearchId), Watched> = Map(),
+  seen: Int = 0,  // Everything that was scheduled before this has been looked at.
+}
+
+fn Audit.start_search(edit self, searcher: Id, target: Id) {
+  contacts = @contacts_of(searcher)
+  (id, notices) = @world.start_search(searcher, target, @world.settings.bucket_size)
+  @running[(searcher, id)] = Watched { target, heard_of: Set.of(contacts) }
+  @check(searcher, notices)
+}
+
+fn Audit.contacts_of(self, peer: Id) -> List<Id> {
+  present = @world.nodes.get(peer) else return []
+  present.routes.contacts()
+}
+
+fn Audit.step(edit self) {
+  next = @world.queue.pop(is_earlier) else panic("the queue isn't empty")
+  if next.event is :packet(from, :found(id, page))
+      and edit @running.get((next.peer, id)) is some(watched) {
+    watched.heard_of.extend(page.peers)
+    for edit query in watched.queries {
+      if query.peer == from and query.start == page.start { query.is_answered = true }
+    }
+  }
+
+  before = @contacts_of(next.peer)
+  notices = @world.handle(next)
+  if not @world.nodes.has(next.peer) {
+    @running.retain((key, _) => key.0 != next.peer)
+    return
+  }
+
+  // Only a contact that has departed is ever lost.
+  after = @contacts_of(next.peer)
+  expect before.all(contact => after.has(contact) or not @world.nodes.has(contact))
+  @check(next.peer, notices)
+}
+
+fn Audit.check(edit self, peer: Id, notices: [Notice]) {
+  @check_new_queries(peer)
+  for notice in notices {
+    if notice is :finished(id, answer) {
+      watched = @running.swap_remove((peer, id)) else panic("a search ends only once")
+      @check_answer(peer, watched, answer)
+    }
+  }
+}
+
+fn Audit.check_new_queries(edit self, searcher: Id) {
+  var sent = Set<(SearchId, Id, u64)>()  // This counts a packet once if the network repeats it.
+  for queued in @world.queue.unordered() {
+    if queued.order >= @seen and queued.event is :packet(_, :find(id, _, start)) {
+      sent.add((id, queued.peer, start))
+    }
+  }
+
+  @seen = @world.scheduled
+  now = @world.now
+  settings = @world.settings
+  for (id, peer, start) in sent {
+    edit watched = @running.get((searcher, id)) else panic("only a running search asks")
+    expect not watched.queries.any(query => query.peer == peer and query.start == start)
+    watched.queries.push(SentQuery { peer, start, at: now })
+    expect watched.queries.count(
+      query => not query.is_answered and now < query.at + settings.query_timeout
+    ) <= settings.parallel
+  }
+}
+
+// The answer has to be the nearest of the peers that replied, and any nearer peer that the searcher
+// has heard of must have had its full time.
+fn Audit.check_answer(self, searcher: Id, watched: Watched, answer: [Id]) {
+  width = @world.settings.bucket_size
+  replied = Set.of(watched.queries.filter(query => query.is_answered).map(query => query.peer))
+  expect answer == replied.keys().sorted_by(peer => peer ^ watched.target).first_items(width)
+  for peer in watched.heard_of {
+    is_too_far =
+      answer.size == width and (peer ^ watched.target) > (answer[width - 1] ^ watched.target)
+    if peer == searcher or replied.has(peer) or is_too_far { continue }
+    expect watched.queries.any(query => {
+      query.peer == peer and @world.now >= query.at + @world.settings.query_timeout
+    })
+  }
+}
+
+// Every peer starts a search for each target, and then the network runs until it's quiet.
+fn audit(plan: Plan, targets: [Id]) -> Tally {
+  var audited = Audit { world: scenario.prepare(plan).world }
+  for target in targets {
+    for searcher in audited.world.nodes.keys() { audited.start_search(searcher, target) }
+  }
+
+  while not audited.world.queue.is_empty() { audited.step() }
+  expect audited.running.is_empty()  // Every search has ended.
+  audited.world.tally
+}
+
+type Few = Int where 1 <= it <= 4
+type Crowd = Int where 1 <= it <= 24
+type Millis = Int where 1 <= it <= 3000
+
+test "the rules hold under any mix of faults" (
+  peers: Crowd,
+  bucket_size: Few,
+  parallel: Few,
+  timeout: Millis,
+  slow_delay: Millis,
+  percents: [Percent; 3],
+  seed: Int,
+  target: u8,
+) {
+  plan = Plan {
+    peers,
+    bits: 8,
+    bucket_size,
+    parallel,
+    timeout: Duration.from_ms(timeout),
+    departure_percent: percents[0],
+    slow_percent: percents[1],
+    slow_delay: Duration.from_ms(slow_delay),
+    repeat_percent: percents[2],
+    seed,
+  }
+
+  _ = audit(plan, [u64(target)])
+}
+
+test "the rules hold in a busy network that has every fault, and evictions" {
+  plan = Plan {
+    peers: 60,
+    bits: 16,
+    bucket_size: 3,
+    parallel: 3,
+    timeout: 200ms,
+    departure_percent: 35,
+    slow_percent: 40,
+    slow_delay: 5s,
+    repeat_percent: 40,
+    seed: each(1..=3),
+  }
+
+  tally = audit(plan, [0x1234, 0xbeef])
+  expect tally.evictions > 0 and tally.slow > 0 and tally.repeated > 0
 }
