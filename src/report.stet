@@ -1,0 +1,87 @@
+// Turns a search into the text that the command prints.
+import ./ids { Id, distance }
+import ./network { Step, Tally, Trace }
+import ./scenario { Bits }
+
+// Every identifier and distance is padded to the same width, so that they line up and sort as text.
+pub fn hex(id: Id, bits: Bits) -> Text { id.hex(bits.ceil_div(4)) }
+
+pub fn search(target: Id, trace: Trace, bits: Bits) -> Text {
+  "Target {hex(target, bits)}\n"
+    + timeline(target, trace.steps, bits)
+    + "  Timed out: {timeouts(trace.steps, bits)}\n"
+    + answer(target, trace, bits)
+}
+
+// Has a row for each timeout, and for each reply that changed the shortlist. The radius is the
+// distance of the farthest peer on the list.
+fn timeline(target: Id, steps: [Step], bits: Bits) -> Text {
+  var text = row("time", "event", "radius", "shortlist", bits)
+  for at, step in steps {
+    event = match step.cause {
+      :started => "started"
+      :timed_out(peer) => "{hex(peer, bits)} timed out"
+      :replied(peer) => {
+        if at > 0 and step.shortlist == steps[at - 1].shortlist { continue }
+        "{hex(peer, bits)} replied"
+      }
+    }
+
+    radius = step.shortlist.last().map(peer => hex(distance(peer, target), bits)) else "-"
+    shortlist = or_none(step.shortlist.map(peer => hex(peer, bits)).join(" "))
+    text.add(row("{step.elapsed.ms()} ms", event, radius, shortlist, bits))
+  }
+
+  text
+}
+
+fn row(time: Str, event: Str, radius: Str, shortlist: Str, bits: Bits) -> Text {
+  digits = hex(0, bits).size
+  padded_event = event.pad_end(digits + " timed out".size)
+  padded_radius = radius.pad_end(max(digits, "radius".size))
+  "  {time.pad_start(8)}  {padded_event}  {padded_radius}  {shortlist}\n"
+}
+
+// Names each peer that timed out once. One that also replied may be in the answer, so it says so.
+fn timeouts(steps: [Step], bits: Bits) -> Text {
+  var notes = Map<Id, Text>(), replied = Set<Id>()
+  for step in steps {
+    match step.cause {
+      :started => {}
+      :timed_out(peer) => notes[peer] = if replied.has(peer) { " (replied earlier)" } else { "" }
+      :replied(peer) => {
+        replied.add(peer)
+        if notes.has(peer) { notes[peer] = " (replied late)" }
+      }
+    }
+  }
+
+  or_none(notes.map((peer, note) => "{hex(peer, bits)}{note}").join(", "))
+}
+
+fn answer(target: Id, trace: Trace, bits: Bits) -> Text {
+  last = trace.steps.last() else panic("a search has at least its start")
+  var text = "  Answer after {last.elapsed.ms()} ms:"
+  text.add(if trace.answer.is_empty() { " nobody replied\n" } else { "\n" })
+  for peer in trace.answer {
+    text.add("    {hex(peer, bits)} at distance {hex(distance(peer, target), bits)}\n")
+  }
+
+  text
+}
+
+// Compares an answer with the true nearest peers, which only the simulator knows.
+pub fn accuracy(found: [Id], nearest: [Id], bits: Bits) -> Text {
+  missed = nearest.filter(peer => not found.has(peer)).map(peer => hex(peer, bits))
+  "  Nearest peers that are still there, but weren't found: {or_none(missed.join(" "))}\n"
+}
+
+pub fn totals(tally: Tally) -> Text {
+  "In all: {tally.packets.with_noun("packet", "packets")} ({tally.slow} slow, {tally.repeated} repeated), "
+    + "{tally.departures.with_noun("departure", "departures")}, "
+    + "{tally.evictions.with_noun("eviction", "evictions")}\n"
+}
+
+fn or_none(list: Str) -> Text {
+  if list.is_empty() { "none" } else { list }
+}

@@ -1,0 +1,45 @@
+test "a search shows its timeouts, and the replies that changed its shortlist" {
+  steps = [
+    Step { elapsed: 0ms, cause: :started, shortlist: [0x31, 0x80] },
+    Step { elapsed: 40ms, cause: :replied(0x31), shortlist: [0x12, 0x14] },
+    Step { elapsed: 60ms, cause: :replied(0x80), shortlist: [0x12, 0x14] },
+    Step { elapsed: 540ms, cause: :timed_out(0x12), shortlist: [0x14, 0x31] },
+    Step { elapsed: 540ms, cause: :timed_out(0x14), shortlist: [0x31, 0x80] },
+    Step { elapsed: 700ms, cause: :replied(0x14), shortlist: [0x14, 0x31] },
+    Step { elapsed: 1040ms, cause: :timed_out(0x31), shortlist: [0x14, 0x31] },
+  ]
+  expect search(0x10, Trace { steps, answer: [0x14, 0x31] }, 8) == """
+    Target 10
+          time  event         radius  shortlist
+          0 ms  started       90      31 80
+         40 ms  31 replied    04      12 14
+        540 ms  12 timed out  21      14 31
+        540 ms  14 timed out  90      31 80
+        700 ms  14 replied    21      14 31
+       1040 ms  31 timed out  21      14 31
+      Timed out: 12, 14 (replied late), 31 (replied earlier)
+      Answer after 1040 ms:
+        14 at distance 04
+        31 at distance 21
+
+    """
+}
+
+test "a search with nobody to ask" {
+  trace = Trace { steps: [Step { elapsed: 0s, cause: :started, shortlist: [] }], answer: [] }
+  expect search(1, trace, 5) == """
+    Target 01
+          time  event         radius  shortlist
+          0 ms  started       -       none
+      Timed out: none
+      Answer after 0 ms: nobody replied
+
+    """
+}
+
+expect hex(u64.max_value(), 64) == "ffffffffffffffff"
+expect accuracy([1, 4], [1, 2, 3], 4).ends_with("weren't found: 2 3\n")
+expect accuracy([1, 4], [1], 4).ends_with("weren't found: none\n")
+
+expect totals(Tally { packets: 9, slow: 2, repeated: 3, departures: 1 })
+  == "In all: 9 packets (2 slow, 3 repeated), 1 departure, 0 evictions\n"
