@@ -1,7 +1,7 @@
 // Builds the network that the command searches: peers join it while it's calm, and then the faults
 // begin.
 import random
-import ./ids { Id }
+import ./ids { Id, distance }
 import ./joining
 import ./network { Conditions, Network, Percent }
 import ./node { Settings }
@@ -34,6 +34,14 @@ pub fn has_room(bits: Bits, peers: Positive) -> Bool { u64(peers - 1) <= largest
 
 // The searcher is the first peer to have joined, and never departs.
 pub data Scenario { world: Network, searcher: Id }
+
+// The answer that a search would give now if it knew every peer that's still there.
+pub fn Scenario.true_nearest(self, target: Id) -> List<Id> {
+  var peers = @world.nodes.keys().filter(peer => peer != @searcher)
+  peers.sort_by(peer => distance(peer, target))
+  peers.truncate(@world.settings.bucket_size)
+  peers
+}
 
 pub fn prepare(plan: Plan) -> Scenario {
   faults = Conditions {

@@ -33,6 +33,11 @@ test "a network can use every identifier" {
   expect world.nodes.keys().sorted() == [0, 1, 2, 3, 4, 5, 6, 7]
 }
 
+test "the true nearest peers leave out the searcher" {
+  made = prepare(Plan { ..plan, peers: 8, bits: 3, departure_percent: 0 })
+  expect made.true_nearest(made.searcher).map(peer => peer ^ made.searcher) == [1, 2, 3, 4]
+}
+
 test "after three in ten peers have left, searches still find the nearest of the rest" {
   var made = prepare(Plan { ..plan, bucket_size: 8, seed: each(1..=5) })
   made.world.run_until_quiet()
