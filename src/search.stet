@@ -58,6 +58,11 @@ spec fn is_nearest_first(candidates: [Candidate], target: Id) -> Bool {
   }
 }
 
+// Only `expire` may give up on a peer, or a search could end without waiting for it.
+pub spec fn no_new_timeouts(before: [Candidate], after: [Candidate]) -> Bool {
+  every each in after { each.status is not :timed_out or before.has(each) }
+}
+
 pub spec fn Search.has_candidate(self, peer: Id) -> Bool {
   any each in @candidates { each.id == peer }
 }
@@ -71,6 +76,7 @@ pub spec fn Search.awaits(self, peer: Id, start: Distance) -> Bool {
 
 pub fn Search.new(owner: Id, target: Id, limits: Limits, contacts: [Id]) -> Search {
   claim every contact in contacts { contact == owner or result.has_candidate(contact) }
+  claim result.repliers.size == 0 and no_new_timeouts([], result.candidates)
 
   var search = Search { owner, target, limits }
   for contact in contacts { search.consider(contact) }
@@ -124,6 +130,8 @@ pub fn Search.next_query(edit self, now: Duration) -> Query? {
     @answer() is not none or any each in @candidates { each.status is :waiting(_) }
   }
 
+  claim every each in old @candidates { @has_candidate(each.id) }
+  claim no_new_timeouts(old @candidates, @candidates)
   claim if result is some(query) {
     any each in @candidates {
       each.id == query.peer and each.status == :waiting(now + @limits.timeout)
@@ -147,6 +155,8 @@ pub fn Search.receive(edit self, peer: Id, page: Page) -> Bool {
   }
 
   claim every each in old @candidates { each.id == peer or @candidates.has(each) }
+  claim every each in old @candidates { @has_candidate(each.id) }
+  claim no_new_timeouts(old @candidates, @candidates)
   claim result == (old self).awaits(peer, page.start)
   claim not @awaits(peer, page.start)
 
@@ -160,6 +170,7 @@ pub fn Search.receive(edit self, peer: Id, page: Page) -> Bool {
 
 // Stops waiting for this peer if its time is up, and returns whether it was.
 pub fn Search.expire(edit self, peer: Id, now: Duration) -> Bool {
+  claim every each in old @candidates { @has_candidate(each.id) }
   claim every each in old @candidates {
     @candidates.has(each) or (each.id == peer and each.status is :waiting(due) and now >= due)
   }
