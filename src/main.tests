@@ -43,6 +43,16 @@ test "each fault's option reaches the network" with scenarios {
   })
 }
 
+// No reply can come within 1 ms, so the three contacts time out in rounds.
+test "--parallel sets how many peers are asked at once" with scenarios {
+  with_tool(() => {
+    for (parallel, rounds) in [(1, 3), (2, 2), (3, 1)] {
+      expect run_command("--peers 4 --timeout 1ms --parallel {parallel} 1").stdout
+        .contains("Answer after {rounds} ms: nobody replied")
+    }
+  })
+}
+
 test "a target can use all 64 bits" with scenarios {
   with_tool(() => {
     expect run_command("--peers 3 --bits 64 ffffffffffffffff").stdout
