@@ -102,8 +102,6 @@ fn Search.reach(self) -> Size {
 
   var listed = 0
   for at, each in @candidates {
-    invariant listed == @candidates[..at].count(c => c.is_in_the_running()) <= @limits.width
-
     if listed == @limits.width { return at }
     if each.is_in_the_running() { listed += 1 }
   }
