@@ -3,6 +3,8 @@
 ## Open questions
 - **How long may a contact take, and "still answer"?** No node can tell a very slow peer from one
   that has left. Here a contact has stopped answering once it has ignored three pings in a row.
+  The command gives each ping as long as the slowest round trip that its options allow, so only a
+  departed peer is ever evicted. On a real network, `ping_timeout` has to be chosen.
 - **How wide is an identifier?** The spec doesn't say. Here it's up to 64 bits, where deployed
   Kademlia networks use 160.
 
@@ -14,3 +16,18 @@
 5. Every search ends, whoever leaves or is slow.
 6. A repeated packet never counts twice in a search.
 7. A search asks several peers at once, but never more than it's allowed.
+
+## Other rules
+- The searcher is the first peer to have joined. It never departs, and is never in its own answer.
+- Targets are searched one after another in the same network, so a search benefits from earlier ones.
+- Peers join while there are no faults. The totals on the last line count only what comes after that.
+- `--departures` is a share of the peers other than the searcher, rounded down. Each leaves for good,
+  at a random time from 1 second before the first search starts to 1 second after.
+- A packet takes 10 to 50 ms, and its repeat up to 50 ms more. Only a packet to a departed peer is lost.
+- A peer that has replied stays in the answer if it then departs, or if its next page times out. In
+  that case it's also listed as timed out, with "(replied earlier)".
+- A search doesn't wait for queries to peers that have dropped off the shortlist, and they aren't
+  listed as timed out if it ends first.
+- A query that times out evicts nobody. Only a stranger's query or reply starts a challenge, and a
+  bucket has one challenge at a time. Other strangers are turned away meanwhile.
+- `--timeout` is from 1 ms to an hour, and `--slow-delay` is at most an hour.
