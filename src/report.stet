@@ -77,9 +77,11 @@ pub fn accuracy(found: [Id], nearest: [Id], bits: Bits) -> Text {
 }
 
 pub fn totals(tally: Tally) -> Text {
-  "In all: {tally.packets.with_noun("packet", "packets")} ({tally.slow} slow, {tally.repeated} repeated), "
-    + "{tally.departures.with_noun("departure", "departures")}, "
-    + "{tally.evictions.with_noun("eviction", "evictions")}\n"
+  packets = tally.packets.with_noun("packet", "packets")
+  faults = "{tally.slow.with_commas()} slow, {tally.repeated.with_commas()} repeated"
+  departures = tally.departures.with_noun("departure", "departures")
+  evictions = tally.evictions.with_noun("eviction", "evictions")
+  "In all: {packets} ({faults}), {departures}, {evictions}\n"
 }
 
 fn or_none(list: Str) -> Text {

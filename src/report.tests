@@ -41,5 +41,5 @@ expect hex(u64.max_value(), 64) == "ffffffffffffffff"
 expect accuracy([1, 4], [1, 2, 3], 4).ends_with("weren't found: 2 3\n")
 expect accuracy([1, 4], [1], 4).ends_with("weren't found: none\n")
 
-expect totals(Tally { packets: 9, slow: 2, repeated: 3, departures: 1 })
-  == "In all: 9 packets (2 slow, 3 repeated), 1 departure, 0 evictions\n"
+expect totals(Tally { packets: 9000, slow: 2000, repeated: 3000, departures: 1 })
+  == "In all: 9,000 packets (2,000 slow, 3,000 repeated), 1 departure, 0 evictions\n"
