@@ -58,7 +58,7 @@ the running time goes into joining the peers: about 6 seconds for 10,000 and 45 
 
 ## What's proved
 
-These hold for one node, whatever packets and timers it's given, and in any order.
+These hold for a node's buckets and for each search, whatever they're told, and in any order.
 
 - A contact is only evicted after three pings to it have each had their full time. Any packet from it
   calls the eviction off.
@@ -72,9 +72,9 @@ These hold for one node, whatever packets and timers it's given, and in any orde
 
 ## What's only tested
 
-- That the node sends the pings, queries and timers that those rules call for, passes each reply to
-  the right search, and that every search ends. A test has every node search at once under generated
-  mixes of faults, and checks the rules in NOTES.md from the packets. It also checks that only peers
-  that have really left are evicted.
+- The node's wiring: that it sends the pings, queries and timers that those rules call for, passes on
+  the right time and each reply, and reports the answer unchanged. Also that every search ends, and
+  that only peers that have really left are evicted. A test has every node search at once under
+  generated mixes of faults, and checks the rules in NOTES.md from the packets.
 - That with no faults, a search finds exactly the nearest peers in the whole network.
 - The order and paging of a node's replies, the simulator, the command line and the printed text.
