@@ -33,8 +33,15 @@ In all: 33 packets (0 slow, 6 repeated), 99 departures, 1 eviction
 
 There's a row for each timeout, and for each reply that changed the shortlist. The radius is the
 distance of the farthest peer on the list. It shrinks as nearer peers turn up, and grows again when
-one times out. The line after the answer compares it with what only the simulator knows. A search
-can miss a peer whose reply is slower than the timeout, or that only departed peers knew of.
+one times out.
+
+The line after the answer compares it with what only the simulator knows: the k nearest peers that
+are still there when the search ends. A peer is listed there for one of three reasons.
+
+- Its reply was slower than the timeout.
+- The search never heard of it, as when only departed or slow peers knew of it.
+- It's farther than the whole answer, but a peer in the answer has departed since it replied. The
+  search did nothing wrong then. `--slow 0 --seed 2 1cf4` shows this.
 
 `--help` lists the options. Time is simulated, and the same `--seed` gives the same run.
 

@@ -24,6 +24,32 @@ test "each target gets its nearest peers, in order" with scenarios {
   })
 }
 
+// What the command lists as not found, for each target.
+fn missed(arguments: Str) -> List<Text> {
+  label = "  Nearest peers that are still there, but weren't found: "
+  run_command(arguments).stdout
+    .lines()
+    .filter_map(line => line.strip_prefix(label).map(ids => "{ids}"))
+}
+
+// This is the same network as above. No reply can come within 1 ms.
+test "each target's nearest peers are listed as not found, if they were too slow" with scenarios {
+  with_tool(() => {
+    network = "--peers 8 --bits 3 -k 3 --departures 0 --slow 0"
+    expect missed("{network} 2 4") == ["none", "none"]
+    expect missed("{network} --timeout 1ms 2 4") == ["2 3 0", "4 6 7"]
+  })
+}
+
+// scenario.tests shows why each of these runs misses its peers.
+test "peers are also listed if nobody named them, or one in the answer has left" with scenarios {
+  with_tool(() => {
+    network = "--peers 16 --bits 4 -k 2 --departures 50 --slow 0 --repeats 0"
+    expect missed("{network} --seed 8 0") == ["3 4"]
+    expect missed("{network} --seed 2 f") == ["a"]
+  })
+}
+
 test "a seed repeats its run, and another seed doesn't" with scenarios {
   with_tool(() => {
     first = run_command("--peers 30 --seed 7 beef")

@@ -47,3 +47,26 @@ test "after three in ten peers have left, searches still find the nearest of the
       == others.sorted_by(peer => peer ^ u64(target))[..8]
   }
 }
+
+// All sixteen identifiers are in use, and half of the peers leave.
+fn half_leaving(seed: Int) -> Scenario {
+  prepare(Plan { ..plan, peers: 16, bits: 4, bucket_size: 2, departure_percent: 50, seed })
+}
+
+test "a search misses the peers that only departed ones could have named" {
+  var made = half_leaving(8)
+  trace = made.world.search(made.searcher, 0, 2)
+  expect trace.answer == [8, 9] and made.true_nearest(0) == [3, 4]
+  for peer in [made.searcher, 8, 9] {
+    expect not made.world.nodes[peer].routes.contacts().any(contact => contact is 3 | 4)
+  }
+
+  expect not made.world.nodes.has(6) and not made.world.nodes.has(7)  // The others that it asked.
+}
+
+test "a peer that replies and then departs stays in the answer, in place of a farther one" {
+  var made = half_leaving(2)
+  expect made.world.search(made.searcher, 0xf, 2).answer == [0xf, 0xd]
+  expect not made.world.nodes.has(0xd)
+  expect made.true_nearest(0xf) == [0xf, 0xa]
+}
