@@ -1,10 +1,13 @@
+import ./routing { Page }
 import ./scenario { Plan }
+
+const fixed_latency = Conditions { min_latency: 10ms, max_latency: 10ms }
 
 // Peers 8, 4, 2 and 1 each know only the next one, and every packet takes 10 ms.
 fn chain() -> Network {
   settings = Settings { bucket_size: 2, parallel: 2, query_timeout: 100ms, ping_timeout: 1s }
   var network = Network(settings, random.new(1))
-  network.conditions = Conditions { min_latency: 10ms, max_latency: 10ms }
+  network.conditions = fixed_latency
   network.add(8, [4])
   network.add(4, [2])
   network.add(2, [1])
@@ -52,6 +55,64 @@ test "a reply that's held up for too long times out" {
   expect network.tally == Tally { packets: 2, slow: 1 }
 }
 
+// When each copy of one packet arrives, if it's sent at time zero.
+fn arrivals(conditions: Conditions, message: Message, seed: Int) -> List<Duration> {
+  var network = Network(chain().settings, random.new(seed))
+  network.conditions = conditions
+  network.send(8, 4, message)
+  network.queue.unordered().map(queued => queued.at).sorted()
+}
+
+fn any_request() -> Message { each(Message.ping, Message.find(0, 1, 0)) }
+
+fn any_reply() -> Message {
+  each(Message.pong, Message.found(0, Page { start: 0, peers: [], next: none }))
+}
+
+test "both kinds of reply are held up, and neither kind of request" {
+  slow = Conditions { ..fixed_latency, slow_percent: 100, slow_delay: 1h }
+  expect arrivals(slow, any_request(), 1) == [10ms]
+  expect arrivals(slow, any_reply(), 1)[0] > 1s
+}
+
+test "every kind of packet is repeated" {
+  repeating = Conditions { ..fixed_latency, repeat_percent: 100 }
+  expect arrivals(repeating, any_request(), 1) == [10ms, 20ms]
+  expect arrivals(repeating, any_reply(), 1) == [10ms, 20ms]
+}
+
+// A ping's time limit comes from this figure, so rule 1 rests on it.
+test "the slowest round trip is the longest that a ping can wait" {
+  slow = Conditions { min_latency: 1ms, max_latency: 2ms, slow_percent: 100, slow_delay: 3ms }
+  trips = List.filled_by(200, seed => {
+    arrivals(slow, :ping, seed)[0] + arrivals(slow, :pong, seed + 200)[0]
+  })
+
+  expect trips.min() == 2ms and trips.max() == slow.slowest_round_trip()
+}
+
+// Peer 0 has room for only one of 8 and 9, and 9's query challenges 8.
+fn challenge_with_slow_pongs(ping_timeout: Duration) -> Network {
+  settings = Settings { bucket_size: 1, parallel: 1, query_timeout: 100ms, ping_timeout }
+  var network = Network(settings, random.new(1))
+  network.conditions = Conditions { ..fixed_latency, slow_percent: 100, slow_delay: 1h }
+  network.add(0, [8])
+  network.add(8, [])
+  network.add(9, [0])
+  _ = network.search(9, 0, 1)
+  network.run_until_quiet()
+  network
+}
+
+test "a contact whose pongs are slow keeps its place, if the pings outwait them" {
+  patient = challenge_with_slow_pongs(1h + 20ms)
+  expect patient.nodes[0].routes.contacts() == [8] and patient.tally.evictions == 0
+
+  // The pongs really are slow: a node that gives a ping only a second never hears one in time.
+  hasty = challenge_with_slow_pongs(1s)
+  expect hasty.nodes[0].routes.contacts() == [9] and hasty.tally.evictions == 1
+}
+
 test "running for a time handles just the events that are due" {
   var network = chain()
   network.depart_after(1, 1s)
@@ -72,6 +133,8 @@ type Audit {
   world: Network,
   running: Map<(Id, SearchId), Watched> = Map(),
   seen: Int = 0,  // Everything that was scheduled before this has been looked at.
+  pinged_at: Map<(Id, Id), Duration> = Map(),  // When a node's ping last reached each contact.
+  slowest_pong: Duration = 0s,
 }
 
 fn Audit.start_search(edit self, searcher: Id, target: Id) {
@@ -96,6 +159,7 @@ fn Audit.step(edit self) {
     }
   }
 
+  @time_pongs(next)
   before = @contacts_of(next.peer)
   notices = @world.handle(next)
   if not @world.nodes.has(next.peer) {
@@ -107,6 +171,13 @@ fn Audit.step(edit self) {
   after = @contacts_of(next.peer)
   expect before.all(contact => after.has(contact) or not @world.nodes.has(contact))
   @check(next.peer, notices)
+}
+
+fn Audit.time_pongs(edit self, next: Scheduled) {
+  if next.event is :packet(from, :ping) { @pinged_at[(from, next.peer)] = next.at }
+  if next.event is :packet(from, :pong) and @pinged_at.get((next.peer, from)) is some(sent) {
+    @slowest_pong = max(@slowest_pong, next.at - sent)
+  }
 }
 
 fn Audit.check(edit self, peer: Id, notices: [Notice]) {
@@ -157,7 +228,7 @@ fn Audit.check_answer(self, searcher: Id, watched: Watched, answer: [Id]) {
 }
 
 // Every peer starts a search for each target, and then the network runs until it's quiet.
-fn audit(plan: Plan, targets: [Id]) -> Tally {
+fn audit(plan: Plan, targets: [Id]) -> Audit {
   var audited = Audit { world: scenario.prepare(plan).world }
   for target in targets {
     for searcher in audited.world.nodes.keys() { audited.start_search(searcher, target) }
@@ -165,7 +236,7 @@ fn audit(plan: Plan, targets: [Id]) -> Tally {
 
   while not audited.world.queue.is_empty() { audited.step() }
   expect audited.running.is_empty()  // Every search has ended.
-  audited.world.tally
+  audited
 }
 
 type Few = Int where 1 <= it <= 4
@@ -212,6 +283,10 @@ test "the rules hold in a busy network that has every fault, and evictions" {
     seed: each(1..=3),
   }
 
-  tally = audit(plan, [0x1234, 0xbeef])
+  audited = audit(plan, [0x1234, 0xbeef])
+  tally = audited.world.tally
   expect tally.evictions > 0 and tally.slow > 0 and tally.repeated > 0
+
+  // Rule 1 was put to the test: three pings as impatient as a query would have missed this pong.
+  expect audited.slowest_pong > plan.timeout * 3
 }
