@@ -5,8 +5,8 @@
 // times out, the next takes its place on the shortlist, and the search goes on.
 //
 // Peers that have left linger in other peers' tables, and can fill a reply that would otherwise
-// name live ones. So a reply is a page, and a peer is asked for its next one if that could still
-// change the shortlist.
+// name live ones. So a reply is a page, and a peer on the shortlist is asked for its next one if
+// that could still change the shortlist.
 import ./ids { Distance, Id, distance }
 import ./routing { Page }
 
@@ -192,13 +192,27 @@ pub fn Search.answer(self) -> List<Id>? {
 
   claim if result is some(found) { found.size <= @limits.width }
 
-  // A candidate is only left out if it timed out, or the answer is full of nearer peers.
+  // A candidate is only left out if it timed out without ever replying, or the answer is full of
+  // nearer peers.
   claim if result is some(found) {
     every each in @candidates {
       found.has(each.id)
-        or each.status is :timed_out
+        or (each.status is :timed_out and not each.has_replied)
         or (found.size == @limits.width
           and every peer in found { (peer ^ @target) < (each.id ^ @target) })
+    }
+  }
+
+  // No peer in the answer is being waited for. If it has another page, that page timed out, or the
+  // answer is full of peers that are nearer than any it could name.
+  claim if result is some(found) {
+    every each in @candidates {
+      if found.has(each.id) and each.next_page is some(start) {
+        each.status is :timed_out
+          or (each.status is :idle
+            and found.size == @limits.width
+            and every peer in found { (peer ^ @target) < start })
+      }
     }
   }
 

@@ -89,6 +89,13 @@ test "a page that can't change the shortlist isn't asked for" {
   expect after_a_page_of_departed_peers(21).answer() == [10, 20]
 }
 
+test "a search doesn't end while a page that could change the shortlist is unasked or awaited" {
+  var search = after_a_page_of_departed_peers(each(3, 19, 20))  // The farthest on the list is 20.
+  expect search.answer() is none
+  expect search.ask_all(1s) == [10]
+  expect search.answer() is none
+}
+
 test "a peer that replied stays in the answer if its next page times out" {
   var search = after_a_page_of_departed_peers(3)
   expect search.ask_all(1s) == [10]
