@@ -7,6 +7,9 @@
 // Peers that have left linger in other peers' tables, and can fill a reply that would otherwise
 // name live ones. So a reply is a page, and a peer on the shortlist is asked for its next one if
 // that could still change the shortlist.
+part proofs/search
+
+import ./history { Exchange, History }
 import ./ids { Distance, Id, distance }
 import ./routing { Page }
 
@@ -42,15 +45,16 @@ pub type Search {
   pub readonly owner: Id,
   pub readonly target: Id,
   pub readonly limits: Limits,
-  pub readonly candidates: List<Candidate> = [],
-  pub readonly repliers: ProofOnly<List<Id>> = proof_only([]),  // Everyone passed to `receive`.
+  pub readonly candidates: List<Candidate>,
+  pub readonly history: ProofOnly<History>,
 }
   claim is_nearest_first(@candidates, @target)
   claim every each in @candidates { each.id != @owner }
-  claim every each in @candidates {
-    if each.has_replied { @repliers.has(each.id) } else { each.next_page == 0 }
-  }
-  claim @candidates.count(each => each.status is :waiting(_)) <= @limits.parallel
+  claim @history.owner == @owner and @history.target == @target and @history.limits == @limits
+  claim @history.asks_sparingly()
+  claim queries_agree(@candidates, @history)
+  claim pages_agree(@candidates, @history)
+  claim peers_agree(@candidates, @history)
 
 spec fn is_nearest_first(candidates: [Candidate], target: Id) -> Bool {
   every i in 0..candidates.size {
@@ -76,21 +80,43 @@ pub spec fn Search.awaits(self, peer: Id, start: Distance) -> Bool {
 
 pub fn Search.new(owner: Id, target: Id, limits: Limits, contacts: [Id]) -> Search {
   claim every contact in contacts { contact == owner or result.has_candidate(contact) }
-  claim result.repliers.size == 0 and no_new_timeouts([], result.candidates)
+  claim no_new_timeouts([], result.candidates)
+  claim result.history == History { owner, target, limits, contacts }
 
-  var search = Search { owner, target, limits }
-  for contact in contacts { search.consider(contact) }
-  search
+  var candidates = List<Candidate>()
+  consider(edit candidates, contacts, owner, target)
+  Search {
+    owner,
+    target,
+    limits,
+    candidates,
+    history: proof_only(History { owner, target, limits, contacts }),
+  }
 }
 
-fn Search.consider(edit self, peer: Id) {
-  claim peer == @owner or @has_candidate(peer)
-  claim every each in old @candidates { @candidates.has(each) }
+// Adds the peers that aren't candidates yet, other than the owner.
+fn consider(edit candidates: List<Candidate>, peers: [Id], owner: Id, target: Id) {
+  proved require is_nearest_first(candidates, target)
+  claim is_nearest_first(candidates, target)
+  claim every peer in peers { peer == owner or lists(candidates, peer) }
+  claim every each in old candidates { candidates.has(each) }
+  claim every each in candidates {
+    (old candidates).has(each)
+      or (each == Candidate { id: each.id }
+        and peers.has(each.id)
+        and each.id != owner
+        and not lists(old candidates, each.id))
+  }
 
-  if peer == @owner { return }
-  at = @candidates.partition_point(each => distance(each.id, @target) < distance(peer, @target))
-  if at < @candidates.size and @candidates[at].id == peer { return }
-  @candidates.insert(at, Candidate { id: peer })
+  claim candidates.count(each => each.status is :waiting(_))
+    == (old candidates).count(each => each.status is :waiting(_))
+
+  for peer in peers {
+    if peer == owner { continue }
+    at = candidates.partition_point(each => distance(each.id, target) < distance(peer, target))
+    if at < candidates.size and candidates[at].id == peer { continue }
+    candidates.insert(at, Candidate { id: peer })
+  }
 }
 
 // How many candidates it takes, nearest first, to fill the shortlist.
@@ -111,11 +137,25 @@ fn Search.reach(self) -> Size {
 
 // The nearest candidates that have replied, or still may in time.
 pub fn Search.shortlist(self) -> List<Id> {
+  claim result.size <= @limits.width
+  claim every i in 0..result.size {
+    every j in 0..i { (result[j] ^ @target) < (result[i] ^ @target) }
+  }
+
+  claim every peer in result {
+    any each in @candidates[..@reach()] { each.id == peer and each.is_in_the_running() }
+  }
+
+  claim every each in @candidates[..@reach()] { result.has(each.id) == each.is_in_the_running() }
+  claim every each in @candidates[@reach()..] { not @history.is_near(result, each.id ^ @target) }
+
   @candidates[..@reach()].filter(each => each.is_in_the_running()).map(each => each.id)
 }
 
 // How far from the target a new candidate can be, and still get on the shortlist.
 fn Search.horizon(self) -> Distance {
+  claim every start: Distance { (start <= result) == @history.is_near(@shortlist(), start) }
+
   listed = @shortlist()
   if listed.size < @limits.width { return u64.max_value() }
   distance(listed[listed.size - 1], @target)
@@ -136,17 +176,27 @@ pub fn Search.next_query(edit self, now: Duration) -> Query? {
     }
   }
 
+  claim @history == match result {
+    none => old @history
+    some(query) => (old @history).after_queries([
+      Exchange { peer: query.peer, start: query.start, deadline: now + @limits.timeout },
+    ])
+  }
+
   if @candidates.count(each => each.status is :waiting(_)) >= @limits.parallel { return none }
   horizon = @horizon()
   at = try @candidates[..@reach()].find_where(each => each.needs_asking(horizon))
-  edit chosen = @candidates[at]
-  chosen.status = :waiting(now + @limits.timeout)
-  Query { peer: chosen.id, start: chosen.next_page else panic("it needs asking for a page") }
+  peer = @candidates[at].id
+  start = @candidates[at].next_page else panic("it needs asking for a page")
+  deadline = now + @limits.timeout
+  @candidates[at].status = :waiting(deadline)
+  @history = proof_only(@history.after_queries([Exchange { peer, start, deadline }]))
+  Query { peer, start }
 }
 
 // Takes in a reply, even a late one. Returns false for one that's repeated or wasn't asked for.
 pub fn Search.receive(edit self, peer: Id, page: Page) -> Bool {
-  claim @repliers == old @repliers + [peer]
+  claim @history == (old @history).after_reply(peer, page)
   claim if not result { @candidates == old @candidates }
   claim if result {
     every contact in page.peers { contact == @owner or @has_candidate(contact) }
@@ -158,21 +208,23 @@ pub fn Search.receive(edit self, peer: Id, page: Page) -> Bool {
   claim result == (old self).awaits(peer, page.start)
   claim not @awaits(peer, page.start)
 
-  @repliers = proof_only(@repliers + [peer])
+  @history = proof_only(@history.after_reply(peer, page))
   at = @candidates.find_where(each => each.id == peer) else return false
   if @candidates[at].status is :idle or @candidates[at].next_page != page.start { return false }
   @candidates[at] = Candidate { id: peer, has_replied: true, status: :idle, next_page: page.next }
-  for contact in page.peers { @consider(contact) }
+  consider(edit @candidates, page.peers, @owner, @target)
   true
 }
 
 // Stops waiting for this peer if its time is up, and returns whether it was.
 pub fn Search.expire(edit self, peer: Id, now: Duration) -> Bool {
+  claim @history == (old @history).after_timer(peer, now)
   claim every each in old @candidates { @has_candidate(each.id) }
   claim every each in old @candidates {
     @candidates.has(each) or (each.id == peer and each.status is :waiting(due) and now >= due)
   }
 
+  @history = proof_only(@history.after_timer(peer, now))
   at = @candidates.find_where(each => each.id == peer) else return false
   :waiting(deadline) = @candidates[at].status else return false
   if now < deadline { return false }
@@ -182,9 +234,8 @@ pub fn Search.expire(edit self, peer: Id, now: Duration) -> Bool {
 
 // The peers that were found, or none if the search has to go on.
 pub fn Search.answer(self) -> List<Id>? {
-  claim if result is some(found) {
-    every peer in found { @repliers.has(peer) }
-  }
+  claim if result is some(found) { @history.is_nearest_that_replied(found) }
+  claim if result is some(found) { @history.has_waited_for(found) }
 
   claim if result is some(found) {
     every i in 1..found.size { (found[i - 1] ^ @target) < (found[i] ^ @target) }
