@@ -49,6 +49,14 @@ pub spec fn History.after_timer(self, peer: Id, now: Duration) -> History {
   }
 }
 
+pub spec fn History.is_waiting(self) -> Bool {
+  any each in @exchanges { each.is_in_flight() }
+}
+
+pub spec fn History.has_asked(self, peer: Id) -> Bool {
+  any each in @exchanges { each.peer == peer }
+}
+
 pub spec fn History.has_reply_from(self, peer: Id) -> Bool {
   any each in @exchanges { each.peer == peer and each.reply is not none }
 }

@@ -1,5 +1,8 @@
 // The rules that each node follows. A node does no input or output and reads no clock: it's told of
 // each packet and timer, and returns what it wants done.
+part proofs/node
+
+import ./history { Exchange, History }
 import ./ids { Distance, Id }
 import ./routing { Page, Table }
 import ./search { Limits, Positive, Search }
@@ -39,13 +42,82 @@ pub type Node {
   searches: Map<SearchId, Search> = Map(),
   next_search: SearchId = 0,
 }
+  claim every id, _ in @searches { id < @next_search }
+  claim every method { @next_search >= old @next_search }  // So no search's number is used again.
+  claim every _, running in @searches { running.history.is_waiting() and running.is_busy() }
+
+// The queries that these actions send for a search, each with the deadline that it's owed.
+spec fn queries_in(actions: [Action], id: SearchId, deadline: Duration) -> [Exchange] {
+  actions.flat_map(action => {
+    if action is :send(peer, :find(search, _, start)) and search == id {
+      [Exchange { peer, start, deadline }]
+    } else {
+      []
+    }
+  })
+}
+
+// The search that an action is part of.
+spec fn search_of(action: Action) -> SearchId? {
+  match action {
+    :send(_, :find(id, _, _))
+      | :wake(_, :query(id, _))
+      | :notify(:progress(id, _, _))
+      | :notify(:finished(id, _)) => id
+    else => none
+  }
+}
+
+// What a node has to do for a search that has this history: end it with the right answer, or else
+// carry on as `after`, with a timer for each new query.
+spec fn serves(
+  actions: [Action],
+  id: SearchId,
+  history: History,
+  now: Duration,
+  after: Search?,
+) -> Bool {
+  deadline = now + history.limits.timeout
+  sent = queries_in(actions, id, deadline)
+  match after {
+    some(running) => running.history == history.after_queries(sent) and every action in actions {
+      match action {
+        :send(peer, :find(search, target, _)) if search == id =>
+          target == history.target and actions.has(:wake(deadline, :query(id, peer)))
+        :notify(:finished(search, _)) => search != id
+        else => true
+      }
+    }
+    none => sent.size == 0
+      and (any action in actions { action is :notify(:finished(search, _)) and search == id })
+      and every action in actions {
+        if action is :notify(:finished(search, answer)) and search == id {
+          history.is_nearest_that_replied(answer) and history.has_waited_for(answer)
+        }
+      }
+  }
+}
+
+// Only a running search has actions, and none begins by itself.
+spec fn only_serves(
+  actions: [Action],
+  before: Map<SearchId, Search>,
+  after: Map<SearchId, Search>,
+) -> Bool {
+  (every id, _ in after { before.has(id) })
+    and every action in actions { search_of(action) is not some(id) or before.has(id) }
+}
 
 pub fn Node.new(id: Id, settings: Settings) -> Node {
   Node { routes: Table(id, settings.bucket_size, settings.ping_timeout), settings }
 }
 
 // Gives a new node its first contact.
-pub fn Node.introduce(edit self, peer: Id) { @routes.hear(peer) }
+pub fn Node.introduce(edit self, peer: Id) {
+  claim identical(@searches, old @searches)
+
+  @routes.hear(peer)
+}
 
 // Starts a search for the `width` peers that are nearest the target.
 pub fn Node.start_search(
@@ -56,13 +128,32 @@ pub fn Node.start_search(
 ) -> (SearchId, List<Action>) {
   claim identical(@routes, old @routes)
 
+  // The search has a number of its own, starts from every contact, and disturbs no other.
+  claim result.0 == old @next_search and @next_search > result.0
+  claim serves(
+    result.1,
+    result.0,
+    History {
+      owner: @routes.owner,
+      target,
+      limits: Limits { width, parallel: @settings.parallel, timeout: @settings.query_timeout },
+      contacts: @routes.contacts(),
+    },
+    now,
+    @searches.get(result.0),
+  )
+  claim every action in result.1 { search_of(action) == result.0 }
+  claim every id: SearchId {
+    id == result.0 or @searches.get(id) == (old @searches).get(id)
+  }
+
   id = @next_search
   @next_search += 1
   limits = Limits { width, parallel: @settings.parallel, timeout: @settings.query_timeout }
 
   // Every contact is a candidate, so there are others to try if all the nearest ones have left.
   @searches[id] = Search(@routes.owner, target, limits, @routes.contacts())
-  (id, @advance(id, :started, now))
+  (id, advance(edit @searches, id, :started, now))
 }
 
 pub fn Node.receive(edit self, from: Id, message: Message, now: Duration) -> List<Action> {
@@ -72,6 +163,16 @@ pub fn Node.receive(edit self, from: Id, message: Message, now: Duration) -> Lis
   }
 
   claim not @routes.is_challenged(from)
+
+  // A reply counts for the search that it names, and for no other.
+  claim only_serves(result, old @searches, @searches)
+  claim every id, before in old @searches {
+    if message is :found(search, page) and search == id {
+      serves(result, id, before.history.after_reply(from, page), now, @searches.get(id))
+    } else {
+      serves(result, id, before.history, now, @searches.get(id))
+    }
+  }
 
   @routes.hear(from)
   match message {
@@ -86,7 +187,16 @@ pub fn Node.receive(edit self, from: Id, message: Message, now: Duration) -> Lis
     :found(id, page) => {
       var actions = @challenge_for(from, now)
       if edit @searches.get(id) is some(running) and running.receive(from, page) {
-        actions.append(@advance(id, :replied(from), now))
+        spec history = running.history
+        next = advance(edit @searches, id, :replied(from), now)
+        proof other_actions_dont_matter(actions, id, history, now, next, @searches.get(id))
+        actions.append(next)
+      }
+
+      prove every other, before in old @searches {
+        if other != id { serves(actions, other, before.history, now, before) }
+      } by {
+        leaves_alone(actions, other, before, now)
       }
 
       actions
@@ -101,10 +211,23 @@ pub fn Node.wake(edit self, timer: Timer, now: Duration) -> List<Action> {
     }
   }
 
+  claim only_serves(result, old @searches, @searches)
+  claim every id, before in old @searches {
+    if timer is :query(search, peer) and search == id {
+      serves(result, id, before.history.after_timer(peer, now), now, @searches.get(id))
+    } else {
+      serves(result, id, before.history, now, @searches.get(id))
+    }
+  }
+
   match timer {
     :query(id, peer) => {
       edit running = @searches.get(id) else return []
-      if running.expire(peer, now) { @advance(id, :timed_out(peer), now) } else { [] }
+      if running.expire(peer, now) {
+        advance(edit @searches, id, :timed_out(peer), now)
+      } else {
+        []
+      }
     }
     :ping(contact) => match @routes.expire(contact, now) {
       none => []
@@ -115,6 +238,8 @@ pub fn Node.wake(edit self, timer: Timer, now: Duration) -> List<Action> {
 }
 
 fn Node.challenge_for(edit self, stranger: Id, now: Duration) -> List<Action> {
+  claim every action in result { search_of(action) is none }
+
   contact = @routes.challenge_for(stranger, now) else return []
   @ping(contact, now)
 }
@@ -124,16 +249,35 @@ fn Node.ping(self, contact: Id, now: Duration) -> List<Action> {
 }
 
 // Reports a change to a search, and then either ends it or sends all the queries that it can.
-fn Node.advance(edit self, id: SearchId, cause: Cause, now: Duration) -> List<Action> {
-  edit running = @searches.get(id) else panic("only a running search changes")
+fn advance(
+  edit searches: Map<SearchId, Search>,
+  id: SearchId,
+  cause: Cause,
+  now: Duration,
+) -> List<Action> {
+  claim (old searches).get(id) is some(before)
+    and serves(result, id, before.history, now, searches.get(id))
+  claim if searches.get(id) is some(after) { after.history.is_waiting() and after.is_busy() }
+  claim every action in result { search_of(action) == id }
+  claim every other: SearchId {
+    other == id or searches.get(other) == (old searches).get(other)
+  }
+
+  edit running = searches.get(id) else panic("only a running search changes")
   var actions: List<Action> = [:notify(:progress(id, cause, running.shortlist()))]
   if running.answer() is some(answer) {
     actions.push(:notify(:finished(id, answer)))
-    _ = @searches.swap_remove(id)
+    _ = searches.swap_remove(id)
     return actions
   }
 
+  spec began = running.history
+  spec deadline = now + running.limits.timeout
   while running.next_query(now) is some(query) {
+    invariant serves(actions, id, began, now, running)
+    invariant every action in actions { search_of(action) == id }
+    invariant running.answer() is none or running.history.is_waiting()
+
     actions.push(:send(query.peer, :find(id, running.target, query.start)))
     actions.push(:wake(now + running.limits.timeout, :query(id, query.peer)))
   }

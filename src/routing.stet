@@ -22,7 +22,11 @@ pub fn Table.new(owner: Id, bucket_size: Capacity, ping_timeout: Duration) -> Ta
   Table { owner, buckets: List.filled(64, Bucket(bucket_size, ping_timeout)) }
 }
 
-pub fn Table.contacts(self) -> List<Id> { @buckets.flat_map(each => each.contacts) }
+pub fn Table.contacts(self) -> List<Id> {
+  claim every peer: Id { result.has(peer) == @knows(peer) }
+
+  @buckets.flat_map(each => each.contacts)
+}
 
 pub spec fn Table.knows(self, peer: Id) -> Bool {
   any each in @buckets { each.contacts.has(peer) }

@@ -78,6 +78,15 @@ pub spec fn Search.awaits(self, peer: Id, start: Distance) -> Bool {
   }
 }
 
+// Whether it has as many queries in flight as it may, or has asked everyone on the shortlist.
+pub spec fn Search.is_busy(self) -> Bool {
+  @history.exchanges.count(each => each.is_in_flight()) == @limits.parallel
+    or every at, each in @candidates {
+      @history.has_asked(each.id)
+        or @candidates[..at].count(nearer => nearer.is_in_the_running()) >= @limits.width
+    }
+}
+
 pub fn Search.new(owner: Id, target: Id, limits: Limits, contacts: [Id]) -> Search {
   claim every contact in contacts { contact == owner or result.has_candidate(contact) }
   claim no_new_timeouts([], result.candidates)
@@ -164,9 +173,8 @@ fn Search.horizon(self) -> Distance {
 // Picks the nearest peer on the shortlist that needs asking, if there's room for another query.
 pub fn Search.next_query(edit self, now: Duration) -> Query? {
   // The search never stalls: with nobody to ask, it's either over or waiting for a deadline.
-  claim if result is none {
-    @answer() is not none or any each in @candidates { each.status is :waiting(_) }
-  }
+  claim if result is none { @answer() is not none or @history.is_waiting() }
+  claim if result is none { @is_busy() and identical(self, old self) }
 
   claim every each in old @candidates { @has_candidate(each.id) }
   claim no_new_timeouts(old @candidates, @candidates)
