@@ -103,12 +103,23 @@ pub spec fn History.has_waited_for(self, answer: [Id]) -> Bool {
     }
 }
 
-// Rules 6 and 7: no page is asked for twice, and only so many queries are in flight at once.
+// Whether the search has had a reason to ask for this page.
+pub spec fn History.was_offered(self, peer: Id, start: Distance) -> Bool {
+  if start == 0 { return @has_heard_of(peer) }
+  any each in @exchanges {
+    each.peer == peer and each.reply is some(page) and page.next == start
+  }
+}
+
+// Rules 6 and 7: only so many queries are in flight at once. A peer is only asked again once it has
+// replied, and then for a later page.
 pub spec fn History.asks_sparingly(self) -> Bool {
   @exchanges.count(each => each.is_in_flight()) <= @limits.parallel
     and every i in 0..@exchanges.size {
       every j in 0..i {
-        @exchanges[j].peer != @exchanges[i].peer or @exchanges[j].start != @exchanges[i].start
+        if @exchanges[j].peer == @exchanges[i].peer {
+          @exchanges[j].reply is not none and @exchanges[j].start < @exchanges[i].start
+        }
       }
     }
 }

@@ -1,6 +1,6 @@
 // The rules that each node follows. A node does no input or output and reads no clock: it's told of
 // each packet and timer, and returns what it wants done.
-part proofs/node
+part proofs/ending, proofs/node
 
 import ./history { Exchange, History }
 import ./ids { Distance, Id }
@@ -274,6 +274,7 @@ fn advance(
   spec began = running.history
   spec deadline = now + running.limits.timeout
   while running.next_query(now) is some(query) {
+    decreases running.limits.parallel - running.history.exchanges.count(each => each.is_in_flight())
     invariant serves(actions, id, began, now, running)
     invariant every action in actions { search_of(action) == id }
     invariant running.answer() is none or running.history.is_waiting()

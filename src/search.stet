@@ -52,6 +52,10 @@ pub type Search {
   claim every each in @candidates { each.id != @owner }
   claim @history.owner == @owner and @history.target == @target and @history.limits == @limits
   claim @history.asks_sparingly()
+  claim every each in @history.exchanges { @history.was_offered(each.peer, each.start) }
+  claim every each in @candidates {
+    each.next_page is not some(start) or @history.was_offered(each.id, start)
+  }
   claim queries_agree(@candidates, @history)
   claim pages_agree(@candidates, @history)
   claim peers_agree(@candidates, @history)
