@@ -1,6 +1,6 @@
 // The rules that each node follows. A node does no input or output and reads no clock: it's told of
 // each packet and timer, and returns what it wants done.
-part proofs/ending, proofs/node
+part node_rules, proofs/ending, proofs/node
 
 import ./history { Exchange, History }
 import ./ids { Distance, Id }
@@ -45,68 +45,6 @@ pub type Node {
   claim every id, _ in @searches { id < @next_search }
   claim every method { @next_search >= old @next_search }  // So no search's number is used again.
   claim every _, running in @searches { running.history.is_waiting() and running.is_busy() }
-
-// The queries that these actions send for a search, each with the deadline that it's owed.
-spec fn queries_in(actions: [Action], id: SearchId, deadline: Duration) -> [Exchange] {
-  actions.flat_map(action => {
-    if action is :send(peer, :find(search, _, start)) and search == id {
-      [Exchange { peer, start, deadline }]
-    } else {
-      []
-    }
-  })
-}
-
-// The search that an action is part of.
-spec fn search_of(action: Action) -> SearchId? {
-  match action {
-    :send(_, :find(id, _, _))
-      | :wake(_, :query(id, _))
-      | :notify(:progress(id, _, _))
-      | :notify(:finished(id, _)) => id
-    else => none
-  }
-}
-
-// What a node has to do for a search that has this history: end it with the right answer, or else
-// carry on as `after`, with a timer for each new query.
-spec fn serves(
-  actions: [Action],
-  id: SearchId,
-  history: History,
-  now: Duration,
-  after: Search?,
-) -> Bool {
-  deadline = now + history.limits.timeout
-  sent = queries_in(actions, id, deadline)
-  match after {
-    some(running) => running.history == history.after_queries(sent) and every action in actions {
-      match action {
-        :send(peer, :find(search, target, _)) if search == id =>
-          target == history.target and actions.has(:wake(deadline, :query(id, peer)))
-        :notify(:finished(search, _)) => search != id
-        else => true
-      }
-    }
-    none => sent.size == 0
-      and (any action in actions { action is :notify(:finished(search, _)) and search == id })
-      and every action in actions {
-        if action is :notify(:finished(search, answer)) and search == id {
-          history.is_nearest_that_replied(answer) and history.has_waited_for(answer)
-        }
-      }
-  }
-}
-
-// Only a running search has actions, and none begins by itself.
-spec fn only_serves(
-  actions: [Action],
-  before: Map<SearchId, Search>,
-  after: Map<SearchId, Search>,
-) -> Bool {
-  (every id, _ in after { before.has(id) })
-    and every action in actions { search_of(action) is not some(id) or before.has(id) }
-}
 
 pub fn Node.new(id: Id, settings: Settings) -> Node {
   Node { routes: Table(id, settings.bucket_size, settings.ping_timeout), settings }
