@@ -41,7 +41,22 @@ pub type Node {
   settings: Settings,
   searches: Map<SearchId, Search> = Map(),
   next_search: SearchId = 0,
+
+  // The pings that have been sent to each peer since it was last heard from.
+  unanswered: ProofOnly<List<Ping>> = proof_only([]),
 }
+  claim every each in @routes.buckets { each.ping_timeout == @settings.ping_timeout }
+
+  // Every ping that a challenge has counted was really sent.
+  claim every each in @routes.buckets {
+    if each.challenge is some(open) {
+      has_ignored(@unanswered, open.contact, open.pings_sent, @settings.ping_timeout, open.deadline)
+    }
+  }
+
+  claim every method {
+    @settings == old @settings and @routes.owner == old @routes.owner
+  }
   claim every id, _ in @searches { id < @next_search }
   claim every method { @next_search >= old @next_search }  // So no search's number is used again.
   claim every _, running in @searches { running.history.is_waiting() and running.is_busy() }
@@ -53,8 +68,32 @@ pub fn Node.new(id: Id, settings: Settings) -> Node {
 // Gives a new node its first contact.
 pub fn Node.introduce(edit self, peer: Id) {
   claim identical(@searches, old @searches)
+  claim every contact: Id {
+    if (old @routes).knows(contact) { @routes.knows(contact) }
+  }
 
+  claim @unanswered == (old @unanswered).filter(each => each.contact != peer)
+
+  @hear(peer)
+}
+
+fn Node.hear(edit self, peer: Id) {
   @routes.hear(peer)
+  prove every each in @routes.buckets {
+    if each.challenge is some(open) {
+      has_ignored(
+        @unanswered.filter(sent => sent.contact != peer),
+        open.contact,
+        open.pings_sent,
+        @settings.ping_timeout,
+        open.deadline,
+      )
+    }
+  } by {
+    if each.challenge is some(open) { other_peers_dont_matter(@unanswered, peer, open.contact) }
+  }
+
+  @unanswered = proof_only(@unanswered.filter(each => each.contact != peer))
 }
 
 // Starts a search for the `width` peers that are nearest the target.
@@ -64,7 +103,7 @@ pub fn Node.start_search(
   width: Positive,
   now: Duration,
 ) -> (SearchId, List<Action>) {
-  claim identical(@routes, old @routes)
+  claim identical(@routes, old @routes) and @unanswered == old @unanswered
 
   // The search has a number of its own, starts from every contact, and disturbs no other.
   claim result.0 == old @next_search and @next_search > result.0
@@ -101,6 +140,9 @@ pub fn Node.receive(edit self, from: Id, message: Message, now: Duration) -> Lis
   }
 
   claim not @routes.is_challenged(from)
+  claim @unanswered
+    == (old @unanswered).filter(each => each.contact != from) + pings_in(result, now)
+  claim if message is :ping { result.has(:send(from, :pong)) }
 
   // A reply counts for the search that it names, and for no other.
   claim only_serves(result, old @searches, @searches)
@@ -112,7 +154,7 @@ pub fn Node.receive(edit self, from: Id, message: Message, now: Duration) -> Lis
     }
   }
 
-  @routes.hear(from)
+  @hear(from)
   match message {
     // A ping starts no challenge, or pings could set each other off around the network forever.
     :ping => [:send(from, :pong)]
@@ -124,6 +166,12 @@ pub fn Node.receive(edit self, from: Id, message: Message, now: Duration) -> Lis
     }
     :found(id, page) => {
       var actions = @challenge_for(from, now)
+      prove every other, before in @searches {
+        serves(actions, other, before.history, now, before)
+      } by {
+        leaves_alone(actions, other, before, now)
+      }
+
       if edit @searches.get(id) is some(running) and running.receive(from, page) {
         spec history = running.history
         next = advance(edit @searches, id, :replied(from), now)
@@ -149,6 +197,15 @@ pub fn Node.wake(edit self, timer: Timer, now: Duration) -> List<Action> {
     }
   }
 
+  // Rule 1. The three is written out, so that a change to the bucket's constant can't weaken it.
+  claim every contact: Id {
+    if (old @routes).knows(contact) and not @routes.knows(contact) {
+      has_ignored(old @unanswered, contact, 3, @settings.ping_timeout, now)
+    }
+  }
+
+  claim @unanswered == old @unanswered + pings_in(result, now)
+
   claim only_serves(result, old @searches, @searches)
   claim every id, before in old @searches {
     if timer is :query(search, peer) and search == id {
@@ -169,7 +226,7 @@ pub fn Node.wake(edit self, timer: Timer, now: Duration) -> List<Action> {
     }
     :ping(contact) => match @routes.expire(contact, now) {
       none => []
-      some(:ping_again(silent)) => @ping(silent, now)
+      some(:ping_again(silent)) => ping(silent, now, @settings.ping_timeout, edit @unanswered)
       some(:evicted(silent, stranger)) => [:notify(:evicted(silent, stranger))]
     }
   }
@@ -177,13 +234,20 @@ pub fn Node.wake(edit self, timer: Timer, now: Duration) -> List<Action> {
 
 fn Node.challenge_for(edit self, stranger: Id, now: Duration) -> List<Action> {
   claim every action in result { search_of(action) is none }
+  claim @unanswered == old @unanswered + pings_in(result, now)
 
   contact = @routes.challenge_for(stranger, now) else return []
-  @ping(contact, now)
+  ping(contact, now, @settings.ping_timeout, edit @unanswered)
 }
 
-fn Node.ping(self, contact: Id, now: Duration) -> List<Action> {
-  [:send(contact, :ping), :wake(now + @settings.ping_timeout, :ping(contact))]
+fn ping(
+  contact: Id,
+  now: Duration,
+  timeout: Duration,
+  edit unanswered: ProofOnly<List<Ping>>,
+) -> List<Action> {
+  unanswered = proof_only(unanswered + [Ping { contact, at: now }])
+  [:send(contact, :ping), :wake(now + timeout, :ping(contact))]
 }
 
 // Reports a change to a search, and then either ends it or sends all the queries that it can.
@@ -197,6 +261,7 @@ fn advance(
     and serves(result, id, before.history, now, searches.get(id))
   claim if searches.get(id) is some(after) { after.history.is_waiting() and after.is_busy() }
   claim every action in result { search_of(action) == id }
+  claim pings_in(result, now).size == 0
   claim every other: SearchId {
     other == id or searches.get(other) == (old searches).get(other)
   }

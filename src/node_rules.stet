@@ -62,3 +62,28 @@ spec fn only_serves(
   (every id, _ in after { before.has(id) })
     and every action in actions { search_of(action) is not some(id) or before.has(id) }
 }
+
+spec data Ping { contact: Id, at: Duration }
+
+spec fn pings_in(actions: [Action], now: Duration) -> [Ping] {
+  actions.flat_map(action => if action is :send(contact, :ping) {
+    [Ping { contact, at: now }]
+  } else {
+    []
+  })
+}
+
+// Whether this many pings went to the contact, and each had its full time before the next was sent.
+// The last has had its time by `now`.
+spec fn has_ignored(
+  pings: [Ping],
+  contact: Id,
+  count: Int,
+  timeout: Duration,
+  now: Duration,
+) -> Bool {
+  sent = pings.filter(each => each.contact == contact)
+  1 <= count <= sent.size
+    and sent[sent.size - 1].at + timeout <= now
+    and every i in sent.size - count + 1..sent.size { sent[i - 1].at + timeout <= sent[i].at }
+}

@@ -2,7 +2,7 @@
 import ./bucket { Bucket, Capacity, Verdict }
 import ./ids { Distance, Id, bucket_index, distance }
 
-pub type Table { pub readonly owner: Id, buckets: List<Bucket> }
+pub type Table { pub readonly owner: Id, pub readonly buckets: List<Bucket> }
   claim @buckets.size == 64
   claim every index, each in @buckets {
     every contact in each.contacts { contact != @owner and bucket_index(@owner, contact) == index }

@@ -209,7 +209,7 @@ pub fn Search.next_query(edit self, now: Duration) -> Query? {
 // Takes in a reply, even a late one. Returns false for one that's repeated or wasn't asked for.
 pub fn Search.receive(edit self, peer: Id, page: Page) -> Bool {
   claim @history == (old @history).after_reply(peer, page)
-  claim if not result { @candidates == old @candidates }
+  claim if not result { identical(self, old self) }
   claim if result {
     every contact in page.peers { contact == @owner or @has_candidate(contact) }
   }

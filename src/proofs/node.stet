@@ -21,3 +21,10 @@ proof fn leaves_alone(actions: [Action], id: SearchId, running: Search, now: Dur
   claim serves(actions, id, running.history, now, running)
   prove queries_in(actions, id, now + running.history.limits.timeout).size == 0
 }
+
+// Hearing from one peer says nothing about the pings that another has ignored.
+proof fn other_peers_dont_matter(pings: [Ping], heard: Id, contact: Id) {
+  require heard != contact
+  claim pings.filter(each => each.contact != heard).filter(each => each.contact == contact)
+    == pings.filter(each => each.contact == contact)
+}
