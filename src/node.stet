@@ -103,6 +103,8 @@ pub fn Node.start_search(
   width: Positive,
   now: Duration,
 ) -> (SearchId, List<Action>) {
+  require @next_search < Int.max_value()
+  claim never panics
   claim identical(@routes, old @routes) and @unanswered == old @unanswered
 
   // The search has a number of its own, starts from every contact, and disturbs no other.
@@ -134,6 +136,8 @@ pub fn Node.start_search(
 }
 
 pub fn Node.receive(edit self, from: Id, message: Message, now: Duration) -> List<Action> {
+  claim never panics  // Whatever a peer sends.
+
   // No packet costs a contact its place, and any packet ends a challenge to its sender.
   claim every contact: Id {
     if (old @routes).knows(contact) { @routes.knows(contact) }
@@ -142,7 +146,12 @@ pub fn Node.receive(edit self, from: Id, message: Message, now: Duration) -> Lis
   claim not @routes.is_challenged(from)
   claim @unanswered
     == (old @unanswered).filter(each => each.contact != from) + pings_in(result, now)
+
+  // Every request is answered.
   claim if message is :ping { result.has(:send(from, :pong)) }
+  claim if message is :find(id, target, start) {
+    result.has(:send(from, :found(id, @routes.page(target, start, @settings.bucket_size))))
+  }
 
   // A reply counts for the search that it names, and for no other.
   claim only_serves(result, old @searches, @searches)
@@ -191,6 +200,8 @@ pub fn Node.receive(edit self, from: Id, message: Message, now: Duration) -> Lis
 }
 
 pub fn Node.wake(edit self, timer: Timer, now: Duration) -> List<Action> {
+  require timer != :ping(@routes.owner)  // A node never sets that one.
+  claim never panics
   claim every contact: Id {
     if (old @routes).knows(contact) and not @routes.knows(contact) {
       (old @routes).has_ignored_every_ping(contact, now)
@@ -257,6 +268,7 @@ fn advance(
   cause: Cause,
   now: Duration,
 ) -> List<Action> {
+  require searches.has(id)
   claim (old searches).get(id) is some(before)
     and serves(result, id, before.history, now, searches.get(id))
   claim if searches.get(id) is some(after) { after.history.is_waiting() and after.is_busy() }
@@ -266,7 +278,7 @@ fn advance(
     other == id or searches.get(other) == (old searches).get(other)
   }
 
-  edit running = searches.get(id) else panic("only a running search changes")
+  edit running = searches[id]
   var actions: List<Action> = [:notify(:progress(id, cause, running.shortlist()))]
   if running.answer() is some(answer) {
     actions.push(:notify(:finished(id, answer)))

@@ -1,4 +1,6 @@
 // A node's routing table: one bucket of contacts for each bit of distance.
+part proofs/routing
+
 import ./bucket { Bucket, Capacity, Verdict }
 import ./ids { Distance, Id, bucket_index, distance }
 
@@ -24,7 +26,9 @@ pub fn Table.new(owner: Id, bucket_size: Capacity, ping_timeout: Duration) -> Ta
 
 pub fn Table.contacts(self) -> List<Id> {
   claim every peer: Id { result.has(peer) == @knows(peer) }
+  claim result.all_distinct(peer => peer)
 
+  proof contacts_are_distinct(self, 64)
   @buckets.flat_map(each => each.contacts)
 }
 
@@ -71,10 +75,33 @@ pub fn Table.expire(edit self, contact: Id, now: Duration) -> Verdict? {
 
 pub fn Table.page(self, target: Id, start: Distance, count: Int) -> Page {
   require count >= 1
+  claim never panics
+  claim result.start == start and result.peers.size <= count
+  claim result.next is none or result.peers.size == count
+  claim every i in 1..result.peers.size {
+    (result.peers[i - 1] ^ target) < (result.peers[i] ^ target)
+  }
+
+  // It has exactly the contacts from `start` up to `next`, so the pages skip none and repeat none.
+  claim every peer: Id {
+    result.peers.has(peer)
+      == (@knows(peer)
+        and (peer ^ target) >= start
+        and (result.next is not some(next) or (peer ^ target) < next))
+  }
 
   var peers = @contacts()
   peers.retain(peer => distance(peer, target) >= start)
   peers.sort_by(peer => distance(peer, target))
+  prove peers.all_distinct(peer => peer)
+  prove every i in 0..peers.size {
+    every j in 0..i { (peers[j] ^ target) < (peers[i] ^ target) }
+  } by {
+    ids.no_ties(peers[j], peers[i], target)
+  }
+
+  prove if peers.size > count { (peers[count] ^ target) > (peers[0] ^ target) >= start }
+
   next = peers.get(count).map(peer => distance(peer, target))
   peers.truncate(count)
   Page { start, peers, next }
