@@ -65,6 +65,8 @@ test "each fault's option reaches the network" with scenarios {
     late = run_command("--peers 2 --slow 100 --slow-delay 1h --repeats 0 --timeout 70ms 1").stdout
     expect late.contains("Answer after 70 ms: nobody replied\n")
     expect late.ends_with("In all: 2 packets (1 slow, 0 repeated), 0 departures, 0 evictions\n")
+    expect run_command("--peers 2 --slow 100 --slow-delay 1ms --timeout 101ms 1").stdout
+      .contains("Timed out: none\n")
     expect run_command("--peers 11 --departures 50 1").stdout.contains(" 5 departures")
   })
 }

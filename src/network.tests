@@ -31,6 +31,14 @@ test "a search follows a chain of contacts to the target" {
   expect network.tally == Tally { packets: 7 }
 }
 
+// Both of the others end first. Peer 4's search has the same number as the one that's traced.
+test "a trace has nothing from another search, on the same node or another" {
+  var alone = chain(), busy = chain()
+  _ = busy.start_search(8, 4, 1)
+  for _ in 0..2 { _ = busy.start_search(4, 2, 1) }
+  expect busy.search(8, 0, 2) == alone.search(8, 0, 2)
+}
+
 test "a peer that departs during a search times out" {
   var network = chain()
   network.depart_after(1, 45ms)
@@ -81,6 +89,15 @@ test "every kind of packet is repeated" {
   expect arrivals(repeating, any_reply(), 1) == [10ms, 20ms]
 }
 
+test "the share of packets that are slow or repeated is the one asked for" {
+  (percent, low, high) = each((0, 0, 0), (30, 550, 650), (100, 2000, 2000))
+  var network = chain()
+  network.conditions.slow_percent = percent
+  network.conditions.repeat_percent = percent
+  for _ in 0..2000 { network.send(8, 4, :pong) }
+  expect low <= network.tally.slow <= high and low <= network.tally.repeated <= high
+}
+
 // A ping's time limit comes from this figure, so rule 1 rests on it.
 test "the slowest round trip is the longest that a ping can wait" {
   slow = Conditions { min_latency: 1ms, max_latency: 2ms, slow_percent: 100, slow_delay: 3ms }
@@ -115,7 +132,7 @@ test "a contact whose pongs are slow keeps its place, if the pings outwait them"
 
 test "running for a time handles just the events that are due" {
   var network = chain()
-  network.depart_after(1, 1s)
+  network.depart_after(1, each(1s, 2s))
   network.depart_after(2, 3s)
   network.run_for(2s)
   expect network.now == 2s and network.nodes.keys().sorted() == [2, 4, 8]

@@ -28,6 +28,11 @@ test "the searcher stays when everyone else leaves" {
   expect made.world.search(made.searcher, 0, 4).answer.is_empty()
 }
 
+test "a ping is given the slowest round trip, however impatient a query is" {
+  slow = Plan { ..plan, peers: 2, timeout: 1ms, slow_delay: 3s }
+  expect prepare(slow).world.settings.ping_timeout == 50ms + 50ms + 3s
+}
+
 test "a network can use every identifier" {
   world = prepare(Plan { ..plan, peers: 8, bits: 3, departure_percent: 0 }).world
   expect world.nodes.keys().sorted() == [0, 1, 2, 3, 4, 5, 6, 7]
