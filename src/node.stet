@@ -62,6 +62,9 @@ pub type Node {
   claim every _, running in @searches { running.history.is_waiting() and running.is_busy() }
 
 pub fn Node.new(id: Id, settings: Settings) -> Node {
+  claim result.routes.owner == id and result.settings == settings
+  claim result.searches.size == 0 and result.unanswered.size == 0
+
   Node { routes: Table(id, settings.bucket_size, settings.ping_timeout), settings }
 }
 
