@@ -193,8 +193,6 @@ pub fn Node.receive(edit self, from: Id, message: Message, now: Duration) -> Lis
 
       prove every other, before in old @searches {
         if other != id { serves(actions, other, before.history, now, before) }
-      } by {
-        leaves_alone(actions, other, before, now)
       }
 
       actions

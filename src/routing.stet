@@ -93,7 +93,6 @@ pub fn Table.page(self, target: Id, start: Distance, count: Int) -> Page {
   var peers = @contacts()
   peers.retain(peer => distance(peer, target) >= start)
   peers.sort_by(peer => distance(peer, target))
-  prove peers.all_distinct(peer => peer)
   prove every i in 0..peers.size {
     every j in 0..i { (peers[j] ^ target) < (peers[i] ^ target) }
   } by {

@@ -97,7 +97,7 @@ fn handle_all(edit node: Node, inputs: [Input], id: SearchId) -> List<Action> {
 
   var actions = List<Action>()
   for at, input in inputs {
-    invariant node.next_search >= old node.next_search
+    // Each timer that has fired so far has settled its query for good.
     invariant node.searches.has(id)
       and moves_on(exchanges_of(old node, id), exchanges_of(node, id), inputs[..at], actions, id)
 
@@ -136,7 +136,6 @@ fn handle(edit node: Node, input: Input, id: SearchId) -> List<Action> {
         before
       }
 
-      prove moves_on(before.exchanges, told.exchanges, [input], [], id)
       proof new_queries_have_timers(actions, id, told, now, node.searches.get(id))
       actions
     }

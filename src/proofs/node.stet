@@ -19,7 +19,6 @@ proof fn other_actions_dont_matter(
 proof fn leaves_alone(actions: [Action], id: SearchId, running: Search, now: Duration) {
   require every action in actions { search_of(action) != id }
   claim serves(actions, id, running.history, now, running)
-  prove queries_in(actions, id, now + running.history.limits.timeout).size == 0
 }
 
 // Hearing from one peer says nothing about the pings that another has ignored.

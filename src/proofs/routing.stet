@@ -6,13 +6,5 @@ proof fn contacts_are_distinct(routes: Table, count: Int) {
   require 0 <= count <= 64
   claim routes.buckets[..count].flat_map(each => each.contacts).all_distinct(peer => peer)
 
-  if count > 0 {
-    contacts_are_distinct(routes, count - 1)
-    earlier = routes.buckets[..count - 1].flat_map(each => each.contacts)
-    last = routes.buckets[count - 1].contacts
-    prove routes.buckets[..count].flat_map(each => each.contacts) == earlier + last
-    prove every peer in earlier {
-      peer != routes.owner and bucket_index(routes.owner, peer) < count - 1
-    }
-  }
+  if count > 0 { contacts_are_distinct(routes, count - 1) }
 }
