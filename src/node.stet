@@ -57,8 +57,12 @@ pub type Node {
   claim every method {
     @settings == old @settings and @routes.owner == old @routes.owner
   }
+
+  // No search's number is used again.
   claim every id, _ in @searches { id < @next_search }
-  claim every method { @next_search >= old @next_search }  // So no search's number is used again.
+  claim every method { @next_search >= old @next_search }
+
+  // A running search always has a query in flight, and as many as it can use.
   claim every _, running in @searches { running.history.is_waiting() and running.is_busy() }
 
 pub fn Node.new(id: Id, settings: Settings) -> Node {

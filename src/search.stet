@@ -246,9 +246,6 @@ pub fn Search.expire(edit self, peer: Id, now: Duration) -> Bool {
 
 // The peers that were found, or none if the search has to go on.
 pub fn Search.answer(self) -> List<Id>? {
-  claim if result is some(found) { @history.is_nearest_that_replied(found) }
-  claim if result is some(found) { @history.has_waited_for(found) }
-
   claim if result is some(found) {
     every i in 1..found.size { (found[i - 1] ^ @target) < (found[i] ^ @target) }
   }
@@ -278,6 +275,10 @@ pub fn Search.answer(self) -> List<Id>? {
       }
     }
   }
+
+  // The rules themselves, in terms of the packets and timers that the search has seen.
+  claim if result is some(found) { @history.is_nearest_that_replied(found) }
+  claim if result is some(found) { @history.has_waited_for(found) }
 
   horizon = @horizon()
   is_open =

@@ -29,6 +29,7 @@ spec fn lists(candidates: [Candidate], peer: Id) -> Bool {
   any each in candidates { each.id == peer }
 }
 
+// Each candidate's status is just what its queries and their outcomes have made it.
 spec fn queries_agree(candidates: [Candidate], history: History) -> Bool {
   (every exchange in history.exchanges { lists(candidates, exchange.peer) })
     and (every each in candidates {
@@ -44,6 +45,7 @@ spec fn queries_agree(candidates: [Candidate], history: History) -> Bool {
       == history.exchanges.count(each => each.is_in_flight())
 }
 
+// A page that a peer has offered has either come, or is the next one to ask it for.
 spec fn pages_agree(candidates: [Candidate], history: History) -> Bool {
   every each in candidates {
     every exchange in history.exchanges {
@@ -54,6 +56,7 @@ spec fn pages_agree(candidates: [Candidate], history: History) -> Bool {
   }
 }
 
+// The candidates are exactly the peers that the search has heard of, other than its owner.
 spec fn peers_agree(candidates: [Candidate], history: History) -> Bool {
   every peer: Id {
     lists(candidates, peer) == (history.has_heard_of(peer) and peer != history.owner)
