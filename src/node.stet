@@ -112,6 +112,7 @@ pub fn Node.start_search(
 ) -> (SearchId, List<Action>) {
   require @next_search < Int.max_value()
   claim never panics
+  claim sets_valid_timers(result.1, @routes.owner)
   claim identical(@routes, old @routes) and @unanswered == old @unanswered
 
   // The search has a number of its own, starts from every contact, and disturbs no other.
@@ -144,6 +145,7 @@ pub fn Node.start_search(
 
 pub fn Node.receive(edit self, from: Id, message: Message, now: Duration) -> List<Action> {
   claim never panics  // Whatever a peer sends.
+  claim sets_valid_timers(result, @routes.owner)
 
   // No packet costs a contact its place, and any packet ends a challenge to its sender.
   claim every contact: Id {
@@ -205,8 +207,9 @@ pub fn Node.receive(edit self, from: Id, message: Message, now: Duration) -> Lis
 }
 
 pub fn Node.wake(edit self, timer: Timer, now: Duration) -> List<Action> {
-  require timer != :ping(@routes.owner)  // A node never sets that one.
+  require timer != :ping(@routes.owner)
   claim never panics
+  claim sets_valid_timers(result, @routes.owner)
   claim every contact: Id {
     if (old @routes).knows(contact) and not @routes.knows(contact) {
       (old @routes).has_ignored_every_ping(contact, now)

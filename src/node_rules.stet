@@ -87,3 +87,8 @@ spec fn has_ignored(
     and sent[sent.size - 1].at + timeout <= now
     and every i in sent.size - count + 1..sent.size { sent[i - 1].at + timeout <= sent[i].at }
 }
+
+// `wake` refuses a timer for a node's ping to itself.
+spec fn sets_valid_timers(actions: [Action], owner: Id) -> Bool {
+  every action in actions { action is not :wake(_, :ping(contact)) or contact != owner }
+}
