@@ -27,7 +27,7 @@
 - A peer that has replied stays in the answer if it then departs, or if its next page times out. In
   that case it's also listed as timed out, with "(replied earlier)".
 - A search doesn't wait for queries to peers that have dropped off the shortlist, and they aren't
-  listed as timed out if it ends first.
+  listed as timed out if it ends first. Nor does it ask them for their next pages.
 - A query that times out evicts nobody. Only a stranger's query or reply starts a challenge, and a
   bucket has one challenge at a time. Other strangers are turned away meanwhile.
 - `--timeout` is from 1 ms to an hour, and `--slow-delay` is at most an hour.

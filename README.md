@@ -60,28 +60,60 @@ the running time goes into joining the peers: about 6 seconds for 10,000 and 45 
 | bucket, routing | A node's contacts. A stranger gets into a full bucket only if the quietest contact ignores three pings. |
 | search | One lookup. It keeps every candidate, so the next one takes over from any that times out, and a late reply still counts. Replies come in pages, so departed peers in one can't hide the live ones behind them. |
 | node | The rules that each node follows: packets and timers in, actions out. It does no input or output, so another transport can drive it. |
+| history, node_rules | The rules of a search and a node, as the claims state them. None of it runs. |
+| proofs/ | The reasoning behind the claims, and the proof that every search ends. |
 | network, joining, scenario | The simulator, how peers join it, and when its faults begin. |
 | main, report | The command and its output. |
 
 ## What's proved
 
-These hold for a node's buckets and for each search, whatever they're told, and in any order.
+These hold for one node, whatever packets and timers it's given, and in any order. They're stated in
+terms of what goes into the node and what comes out. The numbers are those of the rules in NOTES.md.
 
-- A contact is only evicted after three pings to it have each had their full time. Any packet from it
-  calls the eviction off.
-- A search's answer has only peers whose replies it was given. It's in strict order of distance, and
-  has at most k peers.
-- A search has no answer while it's waiting for a first reply from, or has yet to ask, a candidate
-  that could be in it. It forgets no candidate, and gives up on none before its deadline.
-- A search that isn't over always has someone to ask or a deadline to wait for, and is never waiting
-  on more queries than its limit.
-- A reply changes a search's candidates only if that page was asked for, and hasn't arrived yet.
+- **Evictions (1).** A node only loses a contact after sending it three pings, each of which had the
+  full ping timeout, with no packet from that contact since the first. A node answers every ping.
+- **Answers (2, 3).** An answer is exactly the k nearest of the peers that replied to that search's
+  queries, or all of them if there are fewer, in strict order of distance. A late reply counts, and
+  so does a peer whose next page timed out.
+- **Not ending too soon (4).** When a search ends, each peer that it has heard of, and that's near
+  enough to be in the answer, was asked and has replied or had its full time. So has each further
+  page that a peer in the answer offered, if it could name such a peer. A search has heard of its
+  node's contacts when it began, and of every peer in the replies that it counted.
+- **Ending (5).** Every search ends, as long as its node's timers fire, however late. It only asks for
+  the first page of a peer that it has heard of, or a page that a reply offered, and never twice.
+- **Repeats (6).** A reply changes nothing in a search unless it's the first to one of its queries.
+- **Asking at once (7).** A search never has more queries in flight than its limit, and only has
+  fewer if it has asked everyone on its shortlist.
+- **Replies.** A node answers every query with a page of exactly its contacts in that page's range of
+  distances, nearest first, so the pages skip none and repeat none.
+- **No crashes.** No packet makes a node panic, and nor does any timer that it set.
+
+### Where the proofs stop
+
+- They end at the node. They take on trust the time that it's told, who a packet is from, and that its
+  actions are carried out.
+- Rule 1 is proved for a contact that answers a ping in time. Whether the ping timeout is long enough
+  is up to whoever sets it.
+- A search is proved to end, but not to end soon. Peers that kept inventing identifiers or pages
+  could keep one going for longer than anyone would wait. Running out of memory isn't covered.
+- An answer isn't proved to be the nearest peers in the whole network, and under faults it sometimes
+  isn't. A peer that's off the shortlist isn't asked or waited for, though it may know of nearer ones.
+- The claims about answers and evictions are on `start_search`, `receive`, `wake` and `introduce`. A
+  new way into a node would need its own.
+
+### What's checked at run time
+
+A page's `next` has to be beyond its `start`, or that page can't be made. A node panics if it's woken
+with a timer for pinging itself, which it never sets, or is asked for more than 2^63 - 1 searches.
 
 ## What's only tested
 
-- The node's wiring: that it sends the pings, queries and timers that those rules call for, passes on
-  the right time and each reply, and reports the answer unchanged. Also that every search ends, and
-  that only peers that have really left are evicted. A test has every node search at once under
-  generated mixes of faults, and checks the rules in NOTES.md from the packets.
+- The simulator: that it delivers packets and fires timers, holds up both kinds of reply and repeats
+  every kind of packet as often as it's asked to, and traces just the search that it was asked for.
+- That the command's ping timeout outlasts the slowest pong, so that only peers that have really left
+  are evicted. A test has every node search at once under generated mixes of faults, and checks the
+  rules from the packets. Its busy runs have to include a pong slower than three query timeouts.
 - That with no faults, a search finds exactly the nearest peers in the whole network.
-- The order and paging of a node's replies, the simulator, the command line and the printed text.
+- That a node does evict a silent contact, and that a search ends as soon as it may.
+- The `progress` and `evicted` notices, joining, the command line and the printed text, including the
+  peers that weren't found.
