@@ -48,6 +48,17 @@ test "a peer that departs during a search times out" {
   expect network.tally.departures == 1
 }
 
+// Only 40 knows of 32, and its first page is filled by 1 and 2, which have left.
+test "departed peers don't hide a live one, even if only a farther peer knows it" {
+  var network = Network(chain().settings, random.new(1))
+  network.add(128, [36, 40])
+  network.add(36, [38])
+  network.add(40, [1, 2, 32])
+  network.add(38, [])
+  network.add(32, [])
+  expect network.search(128, 0, 2).answer == [32, 36]
+}
+
 test "repeating every packet changes nothing in a search" {
   var once = chain(), twice = chain()
   twice.conditions.repeat_percent = 100

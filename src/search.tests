@@ -103,5 +103,40 @@ test "a peer that replied stays in the answer if its next page times out" {
   expect search.answer() == [10, 20]
 }
 
+// 30 has named 1 and 2, which then timed out, and has another contact at a distance of `next`.
+// Meanwhile 10 and 20 have taken its place on the shortlist.
+fn after_a_page_from_a_farther_peer(next: Distance) -> Search {
+  var search = start([10, 30])
+  _ = search.ask_all()
+  expect search.receive(30, Page { start: 0, peers: [1, 2], next })
+  expect search.reply(10, [20])
+  expect search.ask_all() == [1, 2]
+  expect search.expire(1, 1s) and search.expire(2, 1s)
+  expect search.next_query(1s) == Query { peer: 20, start: 0 }
+  expect search.reply(20, [])
+  expect search.shortlist() == [10, 20]
+  search
+}
+
+test "a peer that's off the shortlist is asked for a page that could change it" {
+  var search = after_a_page_from_a_farther_peer(3)
+  expect search.answer() is none
+  expect search.next_query(1s) == Query { peer: 30, start: 3 }
+  expect search.answer() is none
+  expect search.receive(30, Page { start: 3, peers: [3], next: none })
+  expect search.ask_all(1s) == [3]
+  expect search.reply(3, [])
+  expect search.answer() == [3, 10]
+}
+
+test "a page from off the shortlist isn't waited for if it's too far, or once it times out" {
+  expect after_a_page_from_a_farther_peer(21).answer() == [10, 20]
+
+  var search = after_a_page_from_a_farther_peer(20)
+  expect search.ask_all(1s) == [30]
+  expect search.expire(30, 2s)
+  expect search.answer() == [10, 20]
+}
+
 expect start([]).answer() == List<Id>()
 expect start([99]).answer() == List<Id>()
