@@ -89,7 +89,7 @@ pub spec fn History.is_nearest_that_replied(self, answer: [Id]) -> Bool {
 }
 
 // Rule 4: each near peer that the search has heard of has answered or timed out. So has each later
-// page, of a peer in the answer, that could name a near peer.
+// page that could name a near peer, whoever offered it.
 pub spec fn History.has_waited_for(self, answer: [Id]) -> Bool {
   (every peer: Id {
     if @has_heard_of(peer) and peer != @owner and @is_near(answer, peer ^ @target) {
@@ -97,8 +97,8 @@ pub spec fn History.has_waited_for(self, answer: [Id]) -> Bool {
     }
   })
     and every each in @exchanges {
-      if answer.has(each.peer) and each.reply is some(page) and page.next is some(start) {
-        if @is_near(answer, start) { @has_settled(each.peer, start) }
+      if each.reply is some(page) and page.next is some(start) and @is_near(answer, start) {
+        @has_settled(each.peer, start)
       }
     }
 }

@@ -151,6 +151,43 @@ test "running for a time handles just the events that are due" {
   expect network.now == 3s and network.nodes.keys().sorted() == [4, 8]
 }
 
+type Few = Int where 1 <= it <= 4
+
+// Peers with random contacts, most of which have left. Nobody joined, so a peer may be known to
+// just one other, however far away.
+fn tangle(searcher: Id, bucket_size: Few, parallel: Few, seed: Int) -> Network {
+  settings = Settings { bucket_size, parallel, query_timeout: 1s, ping_timeout: 1s }
+  var network = Network(settings, random.stream(seed, 0)), rng = random.stream(seed, 1)
+  network.conditions = Conditions { min_latency: 10ms, max_latency: 50ms, repeat_percent: 20 }
+  everyone = List.filled_by(64, at => u64(at))
+  for peer in everyone {
+    if peer == searcher or rng.below(3) == 0 { network.add(peer, rng.sample(everyone, 12)) }
+  }
+
+  network
+}
+
+// This is the harm that pages are there to prevent, stated without them.
+test "a search misses no live contact of any peer that replied to it" (
+  bucket_size: Few,
+  parallel: Few,
+  width: Few,
+  seed: Int,
+) {
+  searcher: Id = 63
+  var network = tangle(searcher, bucket_size, parallel, seed)
+  before = copy network.nodes
+  found = network.search(searcher, 0, width)
+  for step in found.steps {
+    :replied(peer) = step.cause else continue
+    for contact in before[peer].routes.contacts() {
+      if contact == searcher or not network.nodes.has(contact) { continue }
+      expect found.answer.has(contact)
+        or (found.answer.size == width and found.answer.all(nearer => nearer < contact))
+    }
+  }
+}
+
 // The audit checks the rules from outside the nodes, by the packets that they send and receive,
 // while many of them search at once.
 data SentQuery { peer: Id, start: u64, at: Duration, is_answered: Bool = false }
@@ -267,7 +304,6 @@ fn audit(plan: Plan, targets: [Id]) -> Audit {
   audited
 }
 
-type Few = Int where 1 <= it <= 4
 type Crowd = Int where 1 <= it <= 24
 type Millis = Int where 1 <= it <= 3000
 
