@@ -12,7 +12,8 @@
 1. A contact that still answers is never evicted to make room for a stranger.
 2. An answer contains only peers that replied to that search.
 3. An answer is in exact order of distance from the target, and names no peer twice.
-4. A search ends only when its nearest candidates have all answered or timed out.
+4. A search ends only when its nearest candidates have all answered or timed out, and so has every
+   page on offer that could name one.
 5. Every search ends, whoever leaves or is slow.
 6. A repeated packet never counts twice in a search.
 7. A search asks several peers at once, but never more than it's allowed.
@@ -26,8 +27,9 @@
 - A packet takes 10 to 50 ms, and its repeat up to 50 ms more. Only a packet to a departed peer is lost.
 - A peer that has replied stays in the answer if it then departs, or if its next page times out. In
   that case it's also listed as timed out, with "(replied earlier)".
-- A search doesn't wait for queries to peers that have dropped off the shortlist, and they aren't
-  listed as timed out if it ends first. Nor does it ask them for their next pages.
+- A search doesn't wait for a first reply from a peer that has dropped off the shortlist, which isn't
+  listed as timed out if the search ends first. If that peer has replied, it's still asked for its
+  next page, whenever that could change the shortlist.
 - A query that times out evicts nobody. Only a stranger's query or reply starts a challenge, and a
   bucket has one challenge at a time. Other strangers are turned away meanwhile.
 - `--timeout` is from 1 ms to an hour, and `--slow-delay` is at most an hour.

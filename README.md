@@ -14,21 +14,21 @@ Searching from 10c5 in a network of 500 peers
 Target beef
       time  event           radius  shortlist
       0 ms  started         5672    b1d0 a722 a3a7 e89d
-     27 ms  a722 replied    0f9a    b8b7 b9d0 b1d0 b175
-     80 ms  b1d0 replied    073f    bb00 b8e5 b8b7 b9d0
-    105 ms  b9d0 replied    030d    bfdc bc4a bc51 bde2
-    118 ms  bb00 replied    02a5    bee2 be65 bfdc bc4a
-    527 ms  b8b7 timed out  02a5    bee2 be65 bfdc bc4a
-    605 ms  bfdc timed out  02be    bee2 be65 bc4a bc51
-  Timed out: b8b7, bfdc
-  Answer after 637 ms:
+     70 ms  a722 replied    0f9a    b8b7 b9d0 b1d0 b175
+    152 ms  b9d0 replied    030d    bfdc bc4a bc51 bde2
+    500 ms  b1d0 timed out  030d    bfdc bc4a bc51 bde2
+    565 ms  bc4a replied    02a5    bee2 be65 bfdc bc4a
+    570 ms  b8b7 timed out  02a5    bee2 be65 bfdc bc4a
+    652 ms  bfdc timed out  02be    bee2 be65 bc4a bc51
+  Timed out: b1d0, b8b7, bfdc
+  Answer after 705 ms:
     bee2 at distance 000d
     be65 at distance 008a
     bc4a at distance 02a5
     bc51 at distance 02be
   Nearest peers that are still there, but weren't found: none
 
-In all: 33 packets (0 slow, 6 repeated), 99 departures, 1 eviction
+In all: 30 packets (1 slow, 2 repeated), 99 departures, 1 eviction
 ```
 
 There's a row for each timeout, and for each reply that changed the shortlist. The radius is the
@@ -77,8 +77,8 @@ terms of what goes into the node and what comes out. The numbers are those of th
   so does a peer whose next page timed out.
 - **Not ending too soon (4).** When a search ends, each peer that it has heard of, and that's near
   enough to be in the answer, was asked and has replied or had its full time. So has each further
-  page that a peer in the answer offered, if it could name such a peer. A search has heard of its
-  node's contacts when it began, and of every peer in the replies that it counted.
+  page that any peer offered, if it could name such a peer. A search has heard of its node's
+  contacts when it began, and of every peer in the replies that it counted.
 - **Ending (5).** Every search ends, as long as its node's timers fire, however late. It only asks for
   the first page of a peer that it has heard of, or a page that a reply offered, and never twice.
 - **Repeats (6).** A reply changes nothing in a search unless it's the first to one of its queries.
@@ -97,7 +97,8 @@ terms of what goes into the node and what comes out. The numbers are those of th
 - A search is proved to end, but not to end soon. Peers that kept inventing identifiers or pages
   could keep one going for longer than anyone would wait. Running out of memory isn't covered.
 - An answer isn't proved to be the nearest peers in the whole network, and under faults it sometimes
-  isn't. A peer that's off the shortlist isn't asked or waited for, though it may know of nearer ones.
+  isn't. A peer that's off the shortlist and hasn't replied isn't asked or waited for, though it may
+  know of nearer ones.
 - The claims about answers and evictions are on `start_search`, `receive`, `wake` and `introduce`. A
   new way into a node would need its own.
 
@@ -114,6 +115,8 @@ with a timer for pinging itself, which it never sets, or is asked for more than 
   are evicted. A test has every node search at once under generated mixes of faults, and checks the
   rules from the packets. Its busy runs have to include a pong slower than three query timeouts.
 - That with no faults, a search finds exactly the nearest peers in the whole network.
+- That however many peers left beforehand, a search misses no live contact of a peer that replied to
+  it, unless its answer is full of nearer ones.
 - That a node does evict a silent contact, and that a search ends as soon as it may.
 - The `progress` and `evicted` notices, joining, the command line and the printed text, including the
   peers that weren't found.

@@ -5,8 +5,8 @@
 // times out, the next takes its place on the shortlist, and the search goes on.
 //
 // Peers that have left linger in other peers' tables, and can fill a reply that would otherwise
-// name live ones. So a reply is a page, and a peer on the shortlist is asked for its next one if
-// that could still change the shortlist.
+// name live ones. So a reply is a page, and a peer is asked for its next one if that could still
+// change the shortlist, even if the peer itself is too far away to be on it.
 part proofs/search
 
 import ./history { Exchange, History }
@@ -34,8 +34,11 @@ pub data Candidate {
 // A peer that has replied keeps its place, even if it's silent about a later page.
 fn Candidate.is_in_the_running(self) -> Bool { @has_replied or @status is not :timed_out }
 
-fn Candidate.needs_asking(self, horizon: Distance) -> Bool {
-  @status is :idle and @next_page is some(start) and start <= horizon
+// Whether its next reply could settle its own place on the shortlist, or name a peer that belongs
+// there.
+fn Candidate.matters(self, target: Id, horizon: Distance) -> Bool {
+  if not @has_replied { return distance(@id, target) <= horizon }
+  @next_page is some(start) and start <= horizon
 }
 
 // A request for the page of a peer's contacts that begins at a distance of `start`.
@@ -174,7 +177,7 @@ fn Search.horizon(self) -> Distance {
   distance(listed[listed.size - 1], @target)
 }
 
-// Picks the nearest peer on the shortlist that needs asking, if there's room for another query.
+// Picks the nearest peer that needs asking, if there's room for another query.
 pub fn Search.next_query(edit self, now: Duration) -> Query? {
   // The search never stalls: with nobody to ask, it's either over or waiting for a deadline.
   claim if result is none { @answer() is not none or @history.is_waiting() }
@@ -197,7 +200,7 @@ pub fn Search.next_query(edit self, now: Duration) -> Query? {
 
   if @candidates.count(each => each.status is :waiting(_)) >= @limits.parallel { return none }
   horizon = @horizon()
-  at = try @candidates[..@reach()].find_where(each => each.needs_asking(horizon))
+  at = try @candidates.find_where(each => each.status is :idle and each.matters(@target, horizon))
   peer = @candidates[at].id
   start = @candidates[at].next_page else panic("it needs asking for a page")
   deadline = now + @limits.timeout
@@ -281,7 +284,7 @@ pub fn Search.answer(self) -> List<Id>? {
   claim if result is some(found) { @history.has_waited_for(found) }
 
   horizon = @horizon()
-  is_open =
-    @candidates[..@reach()].any(each => each.status is :waiting(_) or each.needs_asking(horizon))
+  is_open = @candidates[..@reach()].any(each => each.status is :waiting(_))
+    or @candidates.any(each => each.status is not :timed_out and each.matters(@target, horizon))
   if is_open { none } else { @shortlist() }
 }
