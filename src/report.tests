@@ -43,3 +43,15 @@ expect accuracy([1, 4], [1], 4).ends_with("weren't found: none\n")
 
 expect totals(Tally { packets: 9000, slow: 2000, repeated: 3000, departures: 1 })
   == "In all: 9,000 packets (2,000 slow, 3,000 repeated), 1 departure, 0 evictions\n"
+
+test "the columns still line up when a search takes minutes" {
+  steps = [
+    Step { elapsed: 0ms, cause: :started, shortlist: [0x31] },
+    Step { elapsed: 2m, cause: :timed_out(0x31), shortlist: [] },
+  ]
+  expect timeline(0x10, steps, 8).lines() == [
+    "       time  event         radius  shortlist",
+    "       0 ms  started       21      31",
+    "  120000 ms  31 timed out  -       none",
+  ]
+}
