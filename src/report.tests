@@ -55,3 +55,23 @@ test "the columns still line up when a search takes minutes" {
     "  120000 ms  31 timed out  -       none",
   ]
 }
+
+// The part of a row that begins under this heading.
+fn from_column(headings: Str, heading: Str, line: Str) -> Text {
+  line[(headings.find_bytes(heading) else panic("it's one of the headings"))..]
+}
+
+test "every row's columns are under their headings" (bits: Bits, waits: List<u32>, drawn: Id) {
+  peer = drawn & scenario.largest_id(bits)
+  var steps: List<Step> = [Step { elapsed: 0s, cause: :started, shortlist: [peer] }]
+  for wait in waits.sorted() {
+    steps.push(Step { elapsed: Duration.from_ms(wait), cause: :timed_out(peer), shortlist: [peer] })
+  }
+
+  lines = timeline(0, steps, bits).lines()
+  for line in lines[1..] {
+    expect from_column(lines[0], "me  event", line).starts_with("ms  ")
+    expect from_column(lines[0], "radius", line).starts_with(hex(peer, bits))
+    expect from_column(lines[0], "shortlist", line) == hex(peer, bits)
+  }
+}
