@@ -3,6 +3,9 @@ import ./ids { Id, distance }
 import ./network { Step, Tally, Trace }
 import ./scenario { Bits }
 
+// This is enough for most searches, so that their timelines line up with each other too.
+const min_time_width = 8
+
 // Every identifier and distance is padded to the same width, so that they line up and sort as text.
 pub fn hex(id: Id, bits: Bits) -> Text { id.hex(bits.ceil_div(4)) }
 
@@ -16,7 +19,9 @@ pub fn search(target: Id, trace: Trace, bits: Bits) -> Text {
 // Has a row for each timeout, and for each reply that changed the shortlist. The radius is the
 // distance of the farthest peer on the list.
 fn timeline(target: Id, steps: [Step], bits: Bits) -> Text {
-  var text = row("time", "event", "radius", "shortlist", bits)
+  last = steps.last() else panic("a search has at least its start")
+  time_width = max(time(last).size, min_time_width)
+  var text = row("time".pad_start(time_width), "event", "radius", "shortlist", bits)
   for at, step in steps {
     event = match step.cause {
       :started => "started"
@@ -29,17 +34,19 @@ fn timeline(target: Id, steps: [Step], bits: Bits) -> Text {
 
     radius = step.shortlist.last().map(peer => hex(distance(peer, target), bits)) else "-"
     shortlist = or_none(step.shortlist.map(peer => hex(peer, bits)).join(" "))
-    text.add(row("{step.elapsed.ms()} ms", event, radius, shortlist, bits))
+    text.add(row(time(step).pad_start(time_width), event, radius, shortlist, bits))
   }
 
   text
 }
 
-fn row(time: Str, event: Str, radius: Str, shortlist: Str, bits: Bits) -> Text {
+fn time(step: Step) -> Text { "{step.elapsed.ms()} ms" }
+
+fn row(padded_time: Str, event: Str, radius: Str, shortlist: Str, bits: Bits) -> Text {
   digits = hex(0, bits).size
   padded_event = event.pad_end(digits + " timed out".size)
   padded_radius = radius.pad_end(max(digits, "radius".size))
-  "  {time.pad_start(8)}  {padded_event}  {padded_radius}  {shortlist}\n"
+  "  {padded_time}  {padded_event}  {padded_radius}  {shortlist}\n"
 }
 
 // Names each peer that timed out once. One that also replied may be in the answer, so it says so.
@@ -61,7 +68,7 @@ fn timeouts(steps: [Step], bits: Bits) -> Text {
 
 fn answer(target: Id, trace: Trace, bits: Bits) -> Text {
   last = trace.steps.last() else panic("a search has at least its start")
-  var text = "  Answer after {last.elapsed.ms()} ms:"
+  var text = "  Answer after {time(last)}:"
   text.add(if trace.answer.is_empty() { " nobody replied\n" } else { "\n" })
   for peer in trace.answer {
     text.add("    {hex(peer, bits)} at distance {hex(distance(peer, target), bits)}\n")
