@@ -99,8 +99,9 @@ terms of what goes into the node and what comes out. The numbers are those of th
 - An answer isn't proved to be the nearest peers in the whole network, and under faults it sometimes
   isn't. A peer that's off the shortlist and hasn't replied isn't asked or waited for, though it may
   know of nearer ones.
-- The claims about answers and evictions are on `start_search`, `receive`, `wake` and `introduce`. A
-  new way into a node would need its own.
+- The claims about actions are on `start_search`, `receive` and `wake`. Any other method of a node is
+  proved to drop no contact and to leave every search alone, but the actions that a new one returned
+  would need their own claims.
 
 ### What's checked at run time
 

@@ -58,6 +58,16 @@ pub type Node {
     @settings == old @settings and @routes.owner == old @routes.owner
   }
 
+  // The methods that are excepted here have claims of their own. One that's added later can't get
+  // around those, by dropping a contact or by starting, changing or ending a search.
+  claim every method except [wake] {
+    every contact: Id {
+      if (old @routes).knows(contact) { @routes.knows(contact) }
+    }
+  }
+
+  claim every method except [start_search, receive, wake] { identical(@searches, old @searches) }
+
   // No search's number is used again.
   claim every id, _ in @searches { id < @next_search }
   claim every method { @next_search >= old @next_search }
