@@ -70,6 +70,8 @@ the running time goes into joining the peers: about 6 seconds for 10,000 and 45 
 These hold for one node, whatever packets and timers it's given, and in any order. They're stated in
 terms of what goes into the node and what comes out. The numbers are those of the rules in NOTES.md.
 
+- **Contacts.** A bucket never holds more than k contacts. While it has fewer, any peer that belongs
+  in it becomes a contact as soon as the node hears from it.
 - **Evictions (1).** A node only loses a contact after sending it three pings, each of which had the
   full ping timeout, with no packet from that contact since the first. A node answers every ping.
 - **Answers (2, 3).** An answer is exactly the k nearest of the peers that replied to that search's

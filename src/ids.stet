@@ -14,6 +14,7 @@ pub proof fn no_ties(a: Id, b: Id, target: Id) {
 pub fn bucket_index(owner: Id, peer: Id) -> Int {
   require owner != peer
   claim 0 <= result < 64
+  claim (owner ^ peer) >> result == 1
 
   distance(owner, peer).bit_width() - 1
 }

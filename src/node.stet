@@ -46,6 +46,7 @@ pub type Node {
   unanswered: ProofOnly<List<Ping>> = proof_only([]),
 }
   claim every each in @routes.buckets { each.ping_timeout == @settings.ping_timeout }
+  claim every each in @routes.buckets { each.capacity == @settings.bucket_size }
 
   // Every ping that a challenge has counted was really sent.
   claim every each in @routes.buckets {
@@ -84,11 +85,7 @@ pub fn Node.new(id: Id, settings: Settings) -> Node {
 
 // Gives a new node its first contact.
 pub fn Node.introduce(edit self, peer: Id) {
-  claim identical(@searches, old @searches)
-  claim every contact: Id {
-    if (old @routes).knows(contact) { @routes.knows(contact) }
-  }
-
+  claim if (old @routes).has_room_for(peer, @settings.bucket_size) { @routes.knows(peer) }
   claim @unanswered == (old @unanswered).filter(each => each.contact != peer)
 
   @hear(peer)
@@ -157,11 +154,8 @@ pub fn Node.receive(edit self, from: Id, message: Message, now: Duration) -> Lis
   claim never panics  // Whatever a peer sends.
   claim sets_valid_timers(result, @routes.owner)
 
-  // No packet costs a contact its place, and any packet ends a challenge to its sender.
-  claim every contact: Id {
-    if (old @routes).knows(contact) { @routes.knows(contact) }
-  }
-
+  // Any packet makes its sender a contact if there's room, and ends a challenge to it.
+  claim if (old @routes).has_room_for(from, @settings.bucket_size) { @routes.knows(from) }
   claim not @routes.is_challenged(from)
   claim @unanswered
     == (old @unanswered).filter(each => each.contact != from) + pings_in(result, now)

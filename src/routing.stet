@@ -36,6 +36,10 @@ pub spec fn Table.knows(self, peer: Id) -> Bool {
   any each in @buckets { each.contacts.has(peer) }
 }
 
+pub spec fn Table.has_room_for(self, peer: Id, bucket_size: Int) -> Bool {
+  peer != @owner and @buckets[bucket_index(@owner, peer)].contacts.size < bucket_size
+}
+
 pub spec fn Table.is_challenged(self, peer: Id) -> Bool {
   any each in @buckets { each.challenge is some(open) and open.contact == peer }
 }
