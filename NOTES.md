@@ -30,6 +30,8 @@
 - A search doesn't wait for a first reply from a peer that has dropped off the shortlist, which isn't
   listed as timed out if the search ends first. If that peer has replied, it's still asked for its
   next page, whenever that could change the shortlist.
+- A search waits for every query to a peer on its shortlist, even for a page that has ceased to matter.
+- A reply that comes just at its query's deadline is late.
 - A query that times out evicts nobody. Only a stranger's query or reply starts a challenge, and a
   bucket has one challenge at a time. Other strangers are turned away meanwhile.
 - `--timeout` is from 1 ms to an hour, and `--slow-delay` is at most an hour.

@@ -38,7 +38,7 @@ one times out.
 The line after the answer compares it with what only the simulator knows: the k nearest peers that
 are still there when the search ends. A peer is listed there for one of three reasons.
 
-- Its reply was slower than the timeout.
+- Its reply took the whole timeout, or longer.
 - The search never heard of it, as when only departed or slow peers knew of it.
 - It's farther than the whole answer, but a peer in the answer has departed since it replied. The
   search did nothing wrong then. `--slow 0 --seed 2 1cf4` shows this.
@@ -120,6 +120,8 @@ with a timer for pinging itself, which it never sets, or is asked for more than 
 - That with no faults, a search finds exactly the nearest peers in the whole network.
 - That however many peers left beforehand, a search misses no live contact of a peer that replied to
   it, unless its answer is full of nearer ones.
-- That a node does evict a silent contact, and that a search ends as soon as it may.
+- That a node challenges its quietest contact, and does evict a silent one.
+- That a search asks its nearest candidates first, and doesn't wait for those that have dropped off
+  its shortlist.
 - The `progress` and `evicted` notices, joining, the command line and the printed text, including the
   peers that weren't found.

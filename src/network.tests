@@ -74,6 +74,16 @@ test "a reply that's held up for too long times out" {
   expect network.tally == Tally { packets: 2, slow: 1 }
 }
 
+// Each round trip takes 20 ms.
+test "a reply has to come before its deadline, and not just at it" {
+  (query_timeout, found) = each((20ms, 0), (21ms, 1))
+  var network = Network(Settings { ..chain().settings, query_timeout }, random.new(1))
+  network.conditions = fixed_latency
+  network.add(8, [4])
+  network.add(4, [])
+  expect network.search(8, 0, 2).answer.size == found
+}
+
 // When each copy of one packet arrives, if it's sent at time zero.
 fn arrivals(conditions: Conditions, message: Message, seed: Int) -> List<Duration> {
   var network = Network(chain().settings, random.new(seed))

@@ -103,6 +103,15 @@ test "a peer that replied stays in the answer if its next page times out" {
   expect search.answer() == [10, 20]
 }
 
+test "a peer on the shortlist is waited for, even if its page can no longer change the list" {
+  var search = after_a_page_of_departed_peers(15)
+  expect search.ask_all(1s) == [10]
+  expect search.reply(1, [])  // It was only slow.
+  expect search.shortlist() == [1, 10] and search.answer() is none
+  expect search.expire(10, 2s)
+  expect search.answer() == [1, 10]
+}
+
 // 30 has named 1 and 2, which then timed out, and has another contact at a distance of `next`.
 // Meanwhile 10 and 20 have taken its place on the shortlist.
 fn after_a_page_from_a_farther_peer(next: Distance) -> Search {
