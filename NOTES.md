@@ -5,6 +5,13 @@
   that has left. Here a contact has stopped answering once it has ignored three pings in a row.
   The command gives each ping as long as the slowest round trip that its options allow, so only a
   departed peer is ever evicted. On a real network, `ping_timeout` has to be chosen.
+- **Can a peer lie?** The spec's peers only leave, lag and repeat themselves, so a node believes what
+  it's told. Any one peer that a search asks can keep it going for as long as it likes, by offering
+  empty page after empty page. An honest peer has at most 64 pages, so a limit would stop that, but not a
+  peer that invents identifiers. That takes a deadline for the whole search, which would break rule 4.
+- **Should a peer stay in the answer if it replies and then falls silent?** Here it does, since it
+  replied, even if its next page times out. So under heavy departures an answer can consist of peers
+  that have just left. The alternative is to drop such a peer, which also loses live ones that are slow.
 - **How wide is an identifier?** The spec doesn't say. Here it's up to 64 bits, where deployed
   Kademlia networks use 160.
 
@@ -25,8 +32,8 @@
 - `--departures` is a share of the peers other than the searcher, rounded down. Each leaves for good,
   at a random time from 1 second before the first search starts to 1 second after.
 - A packet takes 10 to 50 ms, and its repeat up to 50 ms more. Only a packet to a departed peer is lost.
-- A peer that has replied stays in the answer if it then departs, or if its next page times out. In
-  that case it's also listed as timed out, with "(replied earlier)".
+- A peer that has replied stays in the answer if it then departs. One whose next page times out is
+  also listed as timed out, with "(replied earlier)", and isn't asked again unless that page comes.
 - A search doesn't wait for a first reply from a peer that has dropped off the shortlist, which isn't
   listed as timed out if the search ends first. If that peer has replied, it's still asked for its
   next page, whenever that could change the shortlist.

@@ -96,7 +96,7 @@ terms of what goes into the node and what comes out. The numbers are those of th
   actions are carried out.
 - Rule 1 is proved for a contact that answers a ping in time. Whether the ping timeout is long enough
   is up to whoever sets it.
-- A search is proved to end, but not to end soon. Peers that kept inventing identifiers or pages
+- A search is proved to end, but not to end soon. Any peer that kept inventing identifiers or pages
   could keep one going for longer than anyone would wait. Running out of memory isn't covered.
 - An answer isn't proved to be the nearest peers in the whole network, and under faults it sometimes
   isn't. A peer that's off the shortlist and hasn't replied isn't asked or waited for, though it may
