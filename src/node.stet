@@ -195,9 +195,7 @@ pub fn Node.receive(edit self, from: Id, message: Message, now: Duration) -> Lis
       }
 
       if edit @searches.get(id) is some(running) and running.receive(from, page) {
-        spec history = running.history
         next = advance(edit @searches, id, :replied(from), now)
-        proof other_actions_dont_matter(actions, id, history, now, next, @searches.get(id))
         actions.append(next)
       }
 

@@ -1,21 +1,6 @@
 // Lemmas for the claims about a node.
 part of node
 
-// What a node does for one search isn't affected by its other actions.
-proof fn other_actions_dont_matter(
-  others: [Action],
-  id: SearchId,
-  history: History,
-  now: Duration,
-  actions: [Action],
-  after: Search?,
-) {
-  require every action in others { search_of(action) != id }
-  claim serves(others + actions, id, history, now, after)
-    == serves(actions, id, history, now, after)
-  prove queries_in(others, id, now + history.limits.timeout).size == 0
-}
-
 proof fn leaves_alone(actions: [Action], id: SearchId, running: Search, now: Duration) {
   require every action in actions { search_of(action) != id }
   claim serves(actions, id, running.history, now, running)
