@@ -7,8 +7,9 @@
   departed peer is ever evicted. On a real network, `ping_timeout` has to be chosen.
 - **Can a peer lie?** The spec's peers only leave, lag and repeat themselves, so a node believes what
   it's told. Any one peer that a search asks can keep it going for as long as it likes, by offering
-  empty page after empty page. An honest peer has at most 64 pages, so a limit would stop that, but not a
-  peer that invents identifiers. That takes a deadline for the whole search, which would break rule 4.
+  empty page after empty page. An honest peer has at most 64 pages, so a limit would stop that, but
+  not a peer that invents identifiers. That takes a deadline for the whole search, which would break
+  rule 4.
 - **Should a peer stay in the answer if it replies and then falls silent?** Here it does, since it
   replied, even if its next page times out. So under heavy departures an answer can consist of peers
   that have just left. The alternative is to drop such a peer, which also loses live ones that are slow.
@@ -38,6 +39,7 @@
   listed as timed out if the search ends first. If that peer has replied, it's still asked for its
   next page, whenever that could change the shortlist.
 - A search waits for every query to a peer on its shortlist, even for a page that has ceased to matter.
+- A repeated query may get two different replies. Only the first to arrive counts.
 - A reply that comes just at its query's deadline is late.
 - A query that times out evicts nobody. Only a stranger's query or reply starts a challenge, and a
   bucket has one challenge at a time. Other strangers are turned away meanwhile.

@@ -228,9 +228,12 @@ fn Audit.step(edit self) {
   next = @world.queue.pop(is_earlier) else panic("the queue isn't empty")
   if next.event is :packet(from, :found(id, page))
       and edit @running.get((next.peer, id)) is some(watched) {
-    watched.heard_of.extend(page.peers)
+    // Only the first reply to a query counts.
     for edit query in watched.queries {
-      if query.peer == from and query.start == page.start { query.is_answered = true }
+      if query.peer == from and query.start == page.start and not query.is_answered {
+        query.is_answered = true
+        watched.heard_of.extend(page.peers)
+      }
     }
   }
 
@@ -341,6 +344,24 @@ test "the rules hold under any mix of faults" (
   }
 
   _ = audit(plan, [u64(target)])
+}
+
+// 224's query reaches 230 twice. In between, 230 hears from 1, so only its second reply names 1.
+test "the rules hold when a repeated query gets two different replies" {
+  plan = Plan {
+    peers: 19,
+    bits: 8,
+    bucket_size: 4,
+    parallel: 4,
+    timeout: 115ms,
+    departure_percent: 89,
+    slow_percent: 46,
+    slow_delay: 18ms,
+    repeat_percent: 12,
+    seed: 19,
+  }
+
+  _ = audit(plan, [74])
 }
 
 test "the rules hold in a busy network that has every fault, and evictions" {
