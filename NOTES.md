@@ -1,23 +1,18 @@
 # Notes
 
 ## Open questions
-- **How long may a contact take, and "still answer"?** No node can tell a very slow peer from one
-  that has left. Here a contact has stopped answering once it has ignored three pings in a row.
-  The command gives each ping as long as the slowest round trip that its options allow, so only a
-  departed peer is ever evicted. On a real network, `ping_timeout` has to be chosen.
-- **Can a peer lie?** The spec's peers only leave, lag and repeat themselves, so a node believes what
-  it's told. Any one peer that a search asks can keep it going for as long as it likes, by offering
-  empty page after empty page. An honest peer has at most 64 pages, so a limit would stop that, but
-  not a peer that invents identifiers. That takes a deadline for the whole search, which would break
-  rule 4.
-- **Should a peer stay in the answer if it replies and then falls silent?** Here it does, since it
-  replied, even if its next page times out. So under heavy departures an answer can consist of peers
-  that have just left. The alternative is to drop such a peer, which also loses live ones that are slow.
-- **How wide is an identifier?** The spec doesn't say. Here it's up to 64 bits, where deployed
-  Kademlia networks use 160.
+- **Does a ping's repeat count as one of a contact's three pings?** Here a contact is "present for a
+  ping" if it's there when the first copy arrives, 10 ms after it's sent. A ping's wait allows for
+  lags but not for repeats. So a contact that misses all three, and is back for a repeat, only keeps
+  its place if its pong still beats the last deadline.
+- **May a reply from before a restart make a contact?** Here it does, like any packet that reaches the
+  peer, and it can start a challenge. So its sender can be a candidate in a later search, which has to
+  ask it afresh. The reply itself, and the peers that it names, count in no search.
 
 ## Rules that must always hold
-1. A contact that still answers is never evicted to make room for a stranger.
+1. A contact that still answers is never evicted to make room for a stranger. "Still answers" means
+   that it answers one of three pings. In a script, one that's present for any of them is never
+   evicted, however it lags.
 2. An answer contains only peers that replied to that search.
 3. An answer is in exact order of distance from the target, and names no peer twice.
 4. A search ends only when its nearest candidates have all answered or timed out, and so has every
@@ -25,16 +20,33 @@
 5. Every search ends, whoever leaves or is slow.
 6. A repeated packet never counts twice in a search.
 7. A search asks several peers at once, but never more than it's allowed.
+8. Nothing that a peer asked or was waiting for before it left counts in a search that it starts after
+   returning.
+9. Every search in a script is reported exactly once, answered or abandoned.
 
 ## Other rules
+### Without a script
 - The searcher is the first peer to have joined. It never departs, and is never in its own answer.
 - Targets are searched one after another in the same network, so a search benefits from earlier ones.
 - Peers join while there are no faults. The totals on the last line count only what comes after that.
 - `--departures` is a share of the peers other than the searcher, rounded down. Each leaves for good,
   at a random time from 1 second before the first search starts to 1 second after.
 - A packet takes 10 to 50 ms, and its repeat up to 50 ms more. Only a packet to a departed peer is lost.
-- A peer that has replied stays in the answer if it then departs. One whose next page times out is
-  also listed as timed out, with "(replied earlier)", and isn't asked again unless that page comes.
+
+### With a script
+- A `#` starts a comment anywhere in a line, and a comment may hold any bytes. Lines end in LF or CR LF.
+- `knows` needs at least one contact.
+- A contact counts as declared if any line begins with `peer` and its identifier. If that line is
+  malformed or misplaced, it's the one that's blamed. An `at` line's peer has to be declared above it.
+- A reply that's held up has already been sent, so it and its repeat arrive even if their sender leaves.
+  A repeat is timed from the first copy's arrival, after any lag.
+- In the totals, a packet is slow or repeated if its sender had that fault when it was sent, even if
+  it's then lost.
+- An option that can't go with `--script` is refused even if it's given its default value.
+
+### In every run
+- A peer whose next page times out is listed as timed out, with "(replied earlier)", and isn't asked
+  again unless that page comes.
 - A search doesn't wait for a first reply from a peer that has dropped off the shortlist, which isn't
   listed as timed out if the search ends first. If that peer has replied, it's still asked for its
   next page, whenever that could change the shortlist.
