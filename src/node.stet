@@ -83,6 +83,21 @@ pub fn Node.new(id: Id, settings: Settings) -> Node {
   Node { routes: Table(id, settings.bucket_size, settings.ping_timeout), settings }
 }
 
+// What this node is after a restart. It has forgotten everything but how many searches it has
+// begun, since replies and timers for the old ones may still come, and mustn't be taken for a new
+// one's.
+pub fn Node.restarted(self) -> Node {
+  claim result.routes.owner == @routes.owner and result.settings == @settings
+  claim result.searches.size == 0 and result.unanswered.size == 0
+  claim every peer: Id {
+    not result.routes.knows(peer) and not result.routes.is_challenged(peer)
+  }
+
+  claim result.next_search == @next_search
+
+  Node { ..Node(@routes.owner, @settings), next_search: @next_search }
+}
+
 // Gives a new node its first contact.
 pub fn Node.introduce(edit self, peer: Id) {
   claim if (old @routes).has_room_for(peer, @settings.bucket_size) { @routes.knows(peer) }

@@ -64,3 +64,23 @@ test "a stranger's ping is answered, and starts no challenge" {
   var node = node_knowing([8])
   expect node.receive(9, :ping, 0s) == [:send(9, :pong)]
 }
+
+test "a reply or a timer from before a restart doesn't count for a search after it" {
+  var node = node_knowing([8])
+  (first, _) = node.start_search(9, 1, 0s)
+  node = node.restarted()
+  node.introduce(8)
+  (second, _) = node.start_search(9, 1, 0s)
+  expect node.receive(8, last_page(first, []), 0.5s).is_empty()
+  expect node.wake(:query(first, 8), 1s).is_empty()
+  expect node.wake(:query(second, 8), 1s).has(:notify(:finished(second, [])))
+}
+
+test "a restart forgets a node's contacts and challenges" {
+  var node = node_knowing([4, 8])
+  _ = node.receive(9, :find(0, 9, 0), 0s)
+  node = node.restarted()
+  expect node.routes.contacts().is_empty()
+  node.introduce(8)
+  for round in 1..=3 { expect node.wake(:ping(8), 5s * round).is_empty() }
+}
