@@ -18,6 +18,12 @@ pub data Conditions {
 
 pub fn Conditions.slowest_round_trip(self) -> Duration { @max_latency * 2 + @slow_delay }
 
+// What one peer does to every packet that it sends, whatever the conditions. Zero is no fault.
+data Faults {
+  lag: Duration = 0s,           // How long each reply and pong is held up.
+  repeat_after: Duration = 0s,  // How much later each packet arrives again.
+} where lag >= 0s, repeat_after >= 0s
+
 pub data Tally {
   packets: Int = 0,
   slow: Int = 0,
@@ -38,7 +44,9 @@ pub type Network {
   pub tally: Tally = Tally {},
   pub readonly settings: Settings,
   pub readonly now: Duration = 0s,
-  pub readonly nodes: Map<Id, Node> = Map(),  // A node that departs is removed.
+  pub readonly nodes: Map<Id, Node> = Map(),  // A node that departs moves to `away`.
+  away: Map<Id, Node> = Map(),
+  faults: Map<Id, Faults> = Map(),
   queue: Heap<Scheduled> = Heap(),
   scheduled: Int = 0,
   rng: random.Rng,
@@ -52,19 +60,38 @@ pub fn Network.new(settings: Settings, take rng: random.Rng) -> Network {
   Network { settings, rng }
 }
 
+// Adds a new peer, or restarts one that has departed. Either way, it knows only these contacts.
 pub fn Network.add(edit self, id: Id, contacts: [Id]) {
   require not @nodes.has(id)
 
-  var added = Node(id, @settings)
+  var added = @away.swap_remove(id).map(departed => departed.restarted()) else Node(id, @settings)
   for contact in contacts { added.introduce(contact) }
   @nodes[id] = added
 }
 
-// The peer will leave without a word to anyone.
+// The peer leaves without a word to anyone. The packets that it has sent still arrive.
+pub fn Network.depart(edit self, peer: Id) {
+  @away[peer] = @nodes.swap_remove(peer) else panic("the peer is in the network")
+  _ = @faults.swap_remove(peer)
+  @tally.departures += 1
+}
+
 pub fn Network.depart_after(edit self, peer: Id, delay: Duration) {
   require delay >= 0s
 
   @schedule(@now + delay, peer, :departure)
+}
+
+pub fn Network.set_lag(edit self, peer: Id, lag: Duration) {
+  require @nodes.has(peer), lag >= 0s
+
+  @faults.get_or_insert(peer, Faults {}).lag = lag
+}
+
+pub fn Network.set_repeats(edit self, peer: Id, after: Duration) {
+  require @nodes.has(peer), after >= 0s
+
+  @faults.get_or_insert(peer, Faults {}).repeat_after = after
 }
 
 // Runs the whole network until this search ends. Packets that are still on their way then stay
@@ -133,8 +160,7 @@ fn Network.handle(edit self, next: Scheduled) -> List<Notice> {
       @perform(next.peer, actions)
     }
     :departure => {
-      _ = @nodes.swap_remove(next.peer)
-      @tally.departures += 1
+      @depart(next.peer)
       []
     }
   }
@@ -159,17 +185,33 @@ fn Network.perform(edit self, peer: Id, take actions: List<Action>) -> List<Noti
 fn Network.send(edit self, from: Id, to: Id, take message: Message) {
   @tally.packets += 1
   var arrival = @now + @latency()
-  if message is :pong | :found(_, _) and @happens(@conditions.slow_percent) {
+  if message is :pong | :found(_, _) and @hold_up(from) is some(delay) {
     @tally.slow += 1
-    arrival += between(edit @rng, 0s, @conditions.slow_delay)
+    arrival += delay
   }
 
-  if @happens(@conditions.repeat_percent) {
+  if @repeat_after(from) is some(delay) {
     @tally.repeated += 1
-    @schedule(arrival + @latency(), to, :packet(from, message))
+    @schedule(arrival + delay, to, :packet(from, message))
   }
 
   @schedule(arrival, to, :packet(from, message))
+}
+
+// How long this sender's next reply is held up, if it is.
+fn Network.hold_up(edit self, sender: Id) -> Duration? {
+  if @faults.get(sender) is some(own) and own.lag > 0s { return own.lag }
+  if @happens(@conditions.slow_percent) {
+    between(edit @rng, 0s, @conditions.slow_delay)
+  } else {
+    none
+  }
+}
+
+// How much later this sender's next packet arrives again, if it does.
+fn Network.repeat_after(edit self, sender: Id) -> Duration? {
+  if @faults.get(sender) is some(own) and own.repeat_after > 0s { return own.repeat_after }
+  if @happens(@conditions.repeat_percent) { @latency() } else { none }
 }
 
 fn Network.schedule(edit self, at: Duration, peer: Id, take event: Event) {

@@ -110,6 +110,64 @@ test "every kind of packet is repeated" {
   expect arrivals(repeating, any_reply(), 1) == [10ms, 20ms]
 }
 
+// The same, if peer 8 sends it in the chain.
+fn Network.arrivals_from_8(edit self, message: Message) -> List<Duration> {
+  @send(8, 4, message)
+  @queue.unordered().map(queued => queued.at).sorted()
+}
+
+test "a peer's lag holds up its replies, and its repeats follow each of its packets" {
+  var network = chain()
+  network.set_lag(8, 100ms)
+  network.set_repeats(8, 5ms)
+  if each(true, false) {
+    expect network.arrivals_from_8(any_request()) == [10ms, 15ms]
+    expect network.tally == Tally { packets: 1, repeated: 1 }
+  } else {
+    expect network.arrivals_from_8(any_reply()) == [110ms, 115ms]
+    expect network.tally == Tally { packets: 1, slow: 1, repeated: 1 }
+  }
+}
+
+test "a peer's faults are its own, and end when they're set to zero or it restarts" {
+  var network = chain()
+  for peer in [u64(8), 4] {
+    network.set_lag(peer, 100ms)
+    network.set_repeats(peer, 5ms)
+  }
+
+  if each(true, false) {
+    network.set_lag(8, 0s)
+    network.set_repeats(8, 0s)
+  } else {
+    network.depart(8)
+    network.add(8, [])
+  }
+
+  expect network.arrivals_from_8(any_reply()) == [10ms]
+  expect network.tally.slow == 0 and network.tally.repeated == 0
+}
+
+// The reply to the first search reaches 8 at 60 ms, while the second is waiting for the same peer.
+test "a peer that returns gets the packets that were on their way, but not for a new search" {
+  var network = chain()
+  network.set_lag(4, 40ms)
+  _ = network.start_search(8, 0, 2)
+  network.run_for(20ms)
+  network.depart(4)
+  network.depart(8)
+  network.add(8, [1, 4])
+  expect network.search(8, 0, 2).answer == [1]
+  expect network.nodes[8].routes.contacts() == [1, 4]
+
+  network.set_lag(1, 40ms)
+  _ = network.start_search(8, 0, 2)
+  network.depart(8)
+  network.add(8, [])
+  network.run_until_quiet()
+  expect network.nodes[8].routes.contacts() == [1]
+}
+
 test "the share of packets that are slow or repeated is the one asked for" {
   (percent, low, high) = each((0, 0, 0), (30, 550, 650), (100, 2000, 2000))
   var network = chain()
