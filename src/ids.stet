@@ -3,6 +3,9 @@
 pub type Id = u64
 pub type Distance = u64
 
+// Reads an identifier as a user writes it: in hexadecimal, with or without "0x".
+pub fn parse(text: Str) -> Id? { text.trim_prefix("0x").bytes.parse_digits_u64(16) }
+
 pub fn distance(a: Id, b: Id) -> Distance { a ^ b }
 
 // Peers never tie for a place in an answer, so "nearest first" names exactly one order.

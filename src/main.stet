@@ -16,9 +16,7 @@ Target is Shown {
 Target is FromText {
   misfit = "must be a hexadecimal number of up to 64 bits"
 
-  fn read(text: Str) -> Target? {
-    Target { id: try text.trim_prefix("0x").bytes.parse_digits_u64(16) }
-  }
+  fn read(text: Str) -> Target? { Target { id: try ids.parse(text) } }
 }
 
 type Targets = List<Target> where it.size > 0
