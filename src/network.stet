@@ -1,7 +1,8 @@
 // A simulated network of nodes, with departures, slow replies and repeated packets. Its clock is
 // simulated too, so the same seed always gives the same run.
 import random
-import ./ids { Id }
+import sorted
+import ./ids { Id, distance }
 import ./node { Action, Cause, Message, Node, Notice, SearchId, Settings, Timer }
 import ./search { Positive }
 
@@ -123,19 +124,38 @@ pub fn Network.run_for(edit self, time: Duration) {
   require time >= 0s
 
   end = @now + time
-  while @queue.peek() is some(first) and first.at <= end { @run_next() }
+  while @queue.peek() is some(first) and first.at <= end { _ = @run_next() }
   @now = end
 }
 
 pub fn Network.run_until_quiet(edit self) {
-  while not @queue.is_empty() { @run_next() }
+  while not @queue.is_empty() { _ = @run_next() }
 }
 
-fn Network.run_next(edit self) {
-  _ = @handle(@queue.pop(is_earlier) else panic("the queue isn't empty"))
+// When the next event happens, if there's any left.
+pub fn Network.next_due(self) -> Duration? { @queue.peek()?.at }
+
+// Moves the clock on, ahead of any event that's due at just that time.
+pub fn Network.skip_to(edit self, time: Duration) {
+  require time >= @now, @next_due() is not some(due) or time <= due
+
+  @now = time
 }
 
-fn Network.start_search(
+// Runs one event, and returns whose it was and what that node has to report.
+pub fn Network.run_next(edit self) -> (Id, List<Notice>) {
+  next = @queue.pop(is_earlier) else panic("the queue isn't empty")
+  (next.peer, @handle(next))
+}
+
+// The answer that a search would give now if it knew every peer that's still there.
+pub fn Network.true_nearest(self, searcher: Id, target: Id) -> List<Id> {
+  peers = @nodes.keys().filter(peer => peer != searcher)
+  count = min(@settings.bucket_size, peers.size)
+  sorted.smallest(peers, count, (a, b) => distance(a, target) < distance(b, target))
+}
+
+pub fn Network.start_search(
   edit self,
   searcher: Id,
   target: Id,

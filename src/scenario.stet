@@ -1,7 +1,7 @@
 // Builds the network that the command searches: peers join it while it's calm, and then the faults
 // begin.
 import random
-import ./ids { Id, distance }
+import ./ids { Id }
 import ./joining
 import ./network { Conditions, Network, Percent }
 import ./node { Settings }
@@ -35,12 +35,8 @@ pub fn has_room(bits: Bits, peers: Positive) -> Bool { u64(peers - 1) <= largest
 // The searcher is the first peer to have joined, and never departs.
 pub data Scenario { world: Network, searcher: Id }
 
-// The answer that a search would give now if it knew every peer that's still there.
 pub fn Scenario.true_nearest(self, target: Id) -> List<Id> {
-  var peers = @world.nodes.keys().filter(peer => peer != @searcher)
-  peers.sort_by(peer => distance(peer, target))
-  peers.truncate(@world.settings.bucket_size)
-  peers
+  @world.true_nearest(@searcher, target)
 }
 
 pub fn prepare(plan: Plan) -> Scenario {
