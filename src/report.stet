@@ -1,6 +1,7 @@
-// Turns a search into the text that the command prints.
+// Turns searches and a script's other reports into the text that the command prints.
 import ./ids { Id, distance }
 import ./network { Step, Tally, Trace }
+import ./replay { Report, Start }
 import ./scenario { Bits }
 
 // This is enough for most searches, so that their timelines line up with each other too.
@@ -10,10 +11,34 @@ const min_time_width = 8
 pub fn hex(id: Id, bits: Bits) -> Text { id.hex(bits.ceil_div(4)) }
 
 pub fn search(target: Id, trace: Trace, bits: Bits) -> Text {
-  "Target {hex(target, bits)}\n"
-    + timeline(target, trace.steps, bits)
-    + "  Timed out: {timeouts(trace.steps, bits)}\n"
-    + answer(target, trace, bits)
+  "Target {hex(target, bits)}\n" + progress(target, trace.steps, bits) + answer(target, trace, bits)
+}
+
+pub fn replayed(report: Report, bits: Bits) -> Text {
+  match report {
+    :answered(start, trace, nearest) => heading(start, bits)
+      + progress(start.target, trace.steps, bits)
+      + answer(start.target, trace, bits)
+      + accuracy(trace.answer, nearest, bits)
+    :abandoned(start, steps, after) => heading(start, bits)
+      + progress(start.target, steps, bits)
+      + "  Abandoned after {after.ms()} ms\n"
+    :evicted(at, peer, contact, stranger) =>
+      "At {at.ms()} ms {hex(peer, bits)} evicted {hex(contact, bits)} for {hex(stranger, bits)}\n"
+    :buckets(at, peer, contacts) => {
+      listed = contacts.map(bucket => spaced(bucket, bits)).join(" | ")
+      known = if contacts.is_empty() { "nobody" } else { listed }
+      "At {at.ms()} ms {hex(peer, bits)} knows {known}\n"
+    }
+  }
+}
+
+fn heading(start: Start, bits: Bits) -> Text {
+  "Target {hex(start.target, bits)} from {hex(start.searcher, bits)} at {start.at.ms()} ms\n"
+}
+
+fn progress(target: Id, steps: [Step], bits: Bits) -> Text {
+  timeline(target, steps, bits) + "  Timed out: {timeouts(steps, bits)}\n"
 }
 
 // Has a row for each timeout, and for each reply that changed the shortlist. The radius is the
@@ -33,7 +58,7 @@ fn timeline(target: Id, steps: [Step], bits: Bits) -> Text {
     }
 
     radius = step.shortlist.last().map(peer => hex(distance(peer, target), bits)) else "-"
-    shortlist = or_none(step.shortlist.map(peer => hex(peer, bits)).join(" "))
+    shortlist = or_none(spaced(step.shortlist, bits))
     text.add(row(time(step).pad_start(time_width), event, radius, shortlist, bits))
   }
 
@@ -79,8 +104,8 @@ fn answer(target: Id, trace: Trace, bits: Bits) -> Text {
 
 // Compares an answer with the true nearest peers, which only the simulator knows.
 pub fn accuracy(found: [Id], nearest: [Id], bits: Bits) -> Text {
-  missed = nearest.filter(peer => not found.has(peer)).map(peer => hex(peer, bits))
-  "  Nearest peers that are still there, but weren't found: {or_none(missed.join(" "))}\n"
+  missed = spaced(nearest.filter(peer => not found.has(peer)), bits)
+  "  Nearest peers that are still there, but weren't found: {or_none(missed)}\n"
 }
 
 pub fn totals(tally: Tally) -> Text {
@@ -90,6 +115,8 @@ pub fn totals(tally: Tally) -> Text {
   evictions = tally.evictions.with_noun("eviction", "evictions")
   "In all: {packets} ({faults}), {departures}, {evictions}\n"
 }
+
+fn spaced(peers: [Id], bits: Bits) -> Text { peers.map(peer => hex(peer, bits)).join(" ") }
 
 fn or_none(list: Str) -> Text {
   if list.is_empty() { "none" } else { list }

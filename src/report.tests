@@ -75,3 +75,32 @@ test "every row's columns are under their headings" (bits: Bits, waits: List<u32
     expect from_column(lines[0], "shortlist", line) == hex(peer, bits)
   }
 }
+
+test "a script's search is headed by its start, and ends with its answer or its abandonment" {
+  start = Start { searcher: 1, target: 0x10, at: 1m }
+  steps: List<Step> = [
+    Step { elapsed: 0ms, cause: :started, shortlist: [0x31, 0x80] },
+    Step { elapsed: 500ms, cause: :timed_out(0x31), shortlist: [0x80] },
+  ]
+  shared_part = """
+    Target 10 from 01 at 60000 ms
+          time  event         radius  shortlist
+          0 ms  started       90      31 80
+        500 ms  31 timed out  90      80
+      Timed out: 31
+
+    """
+  expect replayed(:abandoned(start, steps, 1.2s), 8) == shared_part + "  Abandoned after 1200 ms\n"
+  ending = """
+      Answer after 500 ms:
+        80 at distance 90
+      Nearest peers that are still there, but weren't found: 11
+
+    """
+  expect replayed(:answered(start, Trace { steps, answer: [0x80] }, [0x11, 0x80]), 8)
+    == shared_part + ending
+}
+
+expect replayed(:evicted(1580ms, 1, 8, 0xc), 8) == "At 1580 ms 01 evicted 08 for 0c\n"
+expect replayed(:buckets(2s, 1, [[2], [9, 8]]), 8) == "At 2000 ms 01 knows 02 | 09 08\n"
+expect replayed(:buckets(0s, 1, []), 8) == "At 0 ms 01 knows nobody\n"
