@@ -1,10 +1,13 @@
-// The command: builds a simulated network, and prints a search for each target.
+// The command: builds a simulated network and prints a search for each target, or replays a script.
 import cli
 import io
+import system
 import ./ids { Id }
 import ./network { Percent }
+import ./replay { Setup }
 import ./report
 import ./scenario { Bits, Plan }
+import ./script { Script }
 import ./search { Positive }
 
 data Target { id: Id }
@@ -19,15 +22,14 @@ Target is FromText {
   fn read(text: Str) -> Target? { Target { id: try ids.parse(text) } }
 }
 
-type Targets = List<Target> where it.size > 0
-
 // These keep the simulated clock, which adds them up, far from the end of its range.
 type Timeout = Duration where 1ms <= it <= 1h, "must be from 1ms to 1h"
 type Delay = Duration where 0s <= it <= 1h, "must be from 0s to 1h"
 
 // Finds the peers nearest each target in a simulated Kademlia network.
 data Options {
-  targets: Targets,           // identifiers to search for, in hexadecimal
+  targets: List<Target>,      // identifiers to search for, in hexadecimal
+  script: cli.File?,          // replay this network and its faults, in place of random ones
   peers: Positive = 500,      // how many peers join the network
   bits: Bits = 16,            // the width of an identifier
   bucket_size: Positive = 8,  // contacts in a bucket, and peers in an answer
@@ -39,9 +41,12 @@ data Options {
   repeats: Percent = 10,      // the share of packets that arrive twice
   seed: Int = 1,              // the same seed gives the same run
 }
-  where scenario.has_room(bits, peers),
+  where script is not none or targets.size > 0,
+    "too few arguments for TARGET...: expected at least 1",
+    script is not none or scenario.has_room(bits, peers),
     "there are more --peers than identifiers of that many --bits",
-    targets.all(target => target.id <= scenario.largest_id(bits)), "a target is wider than --bits"
+    script is not none or targets.all(target => target.id <= scenario.largest_id(bits)),
+    "a target is wider than --bits"
 
 Options is cli.Cli {
   targets as "TARGET",
@@ -80,10 +85,65 @@ fn run(plan: Plan, targets: [Target], print: fn([u8]) fails io.Error) {
   print(report.totals(made.world.tally))
 }
 
+fn run_script(given: Script, options: Options, print: fn([u8]) fails io.Error) {
+  setup = Setup {
+    bucket_size: options.bucket_size,
+    parallel: options.parallel,
+    timeout: options.timeout,
+  }
+
+  tally = replay.run(given, setup, each => print(report.replayed(each, options.bits) + "\n"))
+  print(report.totals(tally))
+}
+
+const random_options: List<Text> = [
+  "--peers",
+  "--departures",
+  "--slow",
+  "--slow-delay",
+  "--repeats",
+  "--seed",
+]
+
+// What was given that a script has no use for. An option's field can't tell us, since it may have
+// been given its default value. But `cli` takes no abbreviations, and no separate value that looks
+// like an option, so the arguments themselves can.
+fn clashes_with_script(targets: [Target]) -> List<Text> {
+  targets.map(target => "TARGET {target}")
+    + random_options.filter(name => Env.args().any(argument => argument.cut('=').0 == name))
+}
+
+fn replay_file(path: Path, options: Options) -> u8 {
+  clashes = clashes_with_script(options.targets)
+  if not clashes.is_empty() {
+    names = system.unquoted_line(clashes.join(", "))
+    message: LogLine = "--script has its own targets and network, so it can't be used with {names}"
+    return cli.report(cli.invalid("nearest-peers", message))
+  }
+
+  contents = io.read(path) catch e { return io.report(2, "nearest-peers: {e}") }
+
+  // Bytes that aren't UTF-8 do no harm in a comment, and anywhere else they make a bad line.
+  given = script.parse(contents.utf8_lossy(), options.bits, options.bucket_size) catch e {
+    return io.report(2, "nearest-peers: line {e.number}: {e.reason}")
+  }
+
+  io.with_stdout(print => run_script(given, options, print)) catch e {
+    return report_lost_output(e)
+  }
+
+  0
+}
+
+fn report_lost_output(error: io.Error) -> u8 {
+  io.report(1, "nearest-peers: the output is incomplete: {error}")
+}
+
 fn main() -> u8 {
   options = cli.read<Options>("nearest-peers") catch e { return cli.report(e) }
+  if options.script is some(file) { return replay_file(file.path(), options) }
   io.with_stdout(print => run(options.plan(), options.targets, print)) catch e {
-    return io.report(1, "nearest-peers: the output is incomplete: {e}")
+    return report_lost_output(e)
   }
 
   0

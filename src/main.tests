@@ -1,5 +1,5 @@
 // These tests run the real main on a simulated machine.
-import server/scenarios { CommandResult, run_command }
+import server/scenarios { CommandResult, run_command, write_file }
 
 fn with_tool(scene: fn()) { scenarios.run(main, autostart: false, scene) }
 
@@ -109,5 +109,263 @@ test "a wrong command line is refused" with scenarios {
     expect_refusal("--slow-delay 2h 1", "--slow-delay: must be from 0s to 1h")
     expect_refusal("--slow 101 1", "--slow must be 0 to 100")
     expect_refusal("-k 0 1", "--bucket-size must be at least 1")
+  })
+}
+
+fn replay_text(options: Str, text: [u8]) -> CommandResult {
+  write_file("incident.txt", text)
+  run_command("--script incident.txt {options}")
+}
+
+fn expect_replay(options: Str, text: Str, output: Str) {
+  expect replay_text(options, text) == CommandResult { exit_code: 0, stdout: output }
+}
+
+test "a peer leaves just as its query arrives, and another replies late" with scenarios {
+  text = """
+    # 8e leaves just as its query arrives, and c0 replies late.
+    peer 10 knows 80 c0
+    peer 80 knows 8e
+    peer c0 knows 88
+    peer 8e
+    peer 88
+
+    at 0ms c0 lags 490ms
+    at 0ms 10 finds 8f
+    at 30ms 8e leaves  # first at this instant
+    """
+  output = """
+    Target 8f from 10 at 0 ms
+          time  event         radius  shortlist
+          0 ms  started       4f      80 c0
+         20 ms  80 replied    0f      8e 80
+        500 ms  c0 timed out  0f      8e 80
+        510 ms  c0 replied    07      8e 88
+        520 ms  8e timed out  0f      88 80
+      Timed out: c0 (replied late), 8e
+      Answer after 530 ms:
+        88 at distance 07
+        80 at distance 0f
+      Nearest peers that are still there, but weren't found: none
+
+    In all: 9 packets (1 slow, 0 repeated), 1 departure, 0 evictions
+
+    """
+  with_tool(() => expect_replay("--bits 8 -k 2", text, output))
+}
+
+test "a lagging contact keeps its place, and loses it once it has left" with scenarios {
+  text = """
+    peer 10 knows 80
+    peer 80
+    peer c0 knows 10
+    at 0ms 80 lags 5s
+    at 0ms c0 finds 10
+    at 10s 10 shows
+    at 10s 80 leaves
+    at 10s c0 finds 10
+    at 1m 10 shows
+    """
+  output = """
+    Target 10 from c0 at 0 ms
+          time  event         radius  shortlist
+          0 ms  started       00      10
+      Timed out: none
+      Answer after 20 ms:
+        10 at distance 00
+      Nearest peers that are still there, but weren't found: none
+
+    At 10000 ms 10 knows 80
+
+    Target 10 from c0 at 10000 ms
+          time  event         radius  shortlist
+          0 ms  started       00      10
+      Timed out: none
+      Answer after 20 ms:
+        10 at distance 00
+      Nearest peers that are still there, but weren't found: none
+
+    At 26570 ms 10 evicted 80 for c0
+
+    At 60000 ms 10 knows c0
+
+    In all: 9 packets (1 slow, 0 repeated), 1 departure, 1 eviction
+
+    """
+  with_tool(() => expect_replay("--bits 8 -k 1", text, output))
+}
+
+test "a reply to an abandoned search doesn't count for one after the peer returns" with scenarios {
+  text = """
+    peer 10 knows 80
+    peer 80
+    at 0ms 80 lags 100ms
+    at 0ms 10 finds 81
+    at 20ms 80 leaves
+    at 30ms 10 leaves
+    at 40ms 10 returns
+    at 50ms 10 finds 81
+    """
+  output = """
+    Target 81 from 10 at 0 ms
+          time  event         radius  shortlist
+          0 ms  started       01      80
+      Timed out: none
+      Abandoned after 30 ms
+
+    Target 81 from 10 at 50 ms
+          time  event         radius  shortlist
+          0 ms  started       01      80
+        500 ms  80 timed out  -       none
+      Timed out: 80
+      Answer after 500 ms: nobody replied
+      Nearest peers that are still there, but weren't found: none
+
+    In all: 3 packets (1 slow, 0 repeated), 2 departures, 0 evictions
+
+    """
+  with_tool(() => expect_replay("--bits 8", text, output))
+}
+
+test "one peer's searches overlap, and its buckets show who has been quiet" with scenarios {
+  text = """
+    peer 10 knows c0 11 80
+    peer 11
+    peer 80
+    peer c0
+    at 0ms 10 shows
+    at 0ms 11 shows
+    at 0ms c0 lags 200ms
+    at 0ms 10 repeats 5ms
+    at 0ms 10 finds ff
+    at 50ms 10 repeats 0ms
+    at 50ms 10 finds 0
+    at 1s 10 shows
+    """
+  output = """
+    At 0 ms 10 knows 11 | c0 80
+
+    At 0 ms 11 knows nobody
+
+    Target 00 from 10 at 50 ms
+          time  event         radius  shortlist
+          0 ms  started       80      11 80
+      Timed out: none
+      Answer after 20 ms:
+        11 at distance 11
+        80 at distance 80
+      Nearest peers that are still there, but weren't found: none
+
+    Target ff from 10 at 0 ms
+          time  event         radius  shortlist
+          0 ms  started       7f      c0 80
+      Timed out: none
+      Answer after 220 ms:
+        c0 at distance 3f
+        80 at distance 7f
+      Nearest peers that are still there, but weren't found: none
+
+    At 1000 ms 10 knows 11 | 80 c0
+
+    In all: 10 packets (2 slow, 2 repeated), 0 departures, 0 evictions
+
+    """
+  with_tool(() => expect_replay("--bits 8 -k 2", text, output))
+}
+
+test "a contact that returns just in time for its third ping keeps its place" with scenarios {
+  text = """
+    peer 10 knows 80
+    peer 80
+    peer c0 knows 10
+    at 0ms 80 leaves
+    at 0ms c0 finds 10
+    at 1060ms 80 returns
+    at 1060ms 80 finds 10
+    at 2s 10 shows
+    """
+  output = """
+    Target 10 from c0 at 0 ms
+          time  event         radius  shortlist
+          0 ms  started       00      10
+      Timed out: none
+      Answer after 20 ms:
+        10 at distance 00
+      Nearest peers that are still there, but weren't found: none
+
+    Target 10 from 80 at 1060 ms
+          time  event         radius  shortlist
+          0 ms  started       -       none
+      Timed out: none
+      Answer after 0 ms: nobody replied
+      Nearest peers that are still there, but weren't found: 10
+
+    At 2000 ms 10 knows 80
+
+    In all: 6 packets (0 slow, 0 repeated), 1 departure, 0 evictions
+
+    """
+  with_tool(() => expect_replay("--bits 8 -k 1", text, output))
+}
+
+test "--parallel and --timeout apply to a script" with scenarios {
+  text = "peer 0 knows 1 2\npeer 1\npeer 2\nat 0s 1 leaves\nat 0s 2 leaves\nat 0s 0 finds 0"
+  with_tool(() => {
+    expect replay_text("--timeout 7ms", text).stdout.contains("Answer after 7 ms")
+    expect replay_text("--timeout 7ms --parallel 1", text).stdout.contains("Answer after 14 ms")
+  })
+}
+
+test "a script may be empty, and a comment needn't be UTF-8" with scenarios {
+  totals = "In all: 0 packets (0 slow, 0 repeated), 0 departures, 0 evictions\n"
+  with_tool(() => {
+    expect_replay("", "", totals)
+    expect replay_text("", concat(["peer 1 # caf", [0xe9]])).stdout == totals
+    expect replay_text("", concat(["peer 1\npeer caf", [0xe9]])).stderr.contains("line 2: ")
+  })
+}
+
+test "a bad script prints nothing, and its first bad line is named" with scenarios {
+  with_tool(() => {
+    expect replay_text("--bits 8 -k 1", "peer 80\npeer c0\n\npeer 10 knows 80 c0\n")
+      == CommandResult {
+        exit_code: 2,
+        stderr: "nearest-peers: line 4: contact c0 doesn't fit, as its bucket holds only 1\n",
+      }
+
+    expect replay_text("", "peer 10\nat 0ms 10 shows\nat 1s 10 leaves\nat 2s 10 finds 8f\n")
+      == CommandResult {
+        exit_code: 2,
+        stderr: "nearest-peers: line 4: peer 10 is away, so it can only return\n",
+      }
+  })
+}
+
+test "a script that can't be read is named" with scenarios {
+  with_tool(() => {
+    expect run_command("--script lost.txt") == CommandResult {
+      exit_code: 2,
+      stderr: "nearest-peers: \"lost.txt\": no such file or folder\n",
+    }
+  })
+}
+
+test "a script can't go with targets or a random network's options, even at their defaults"
+    with scenarios {
+  with_tool(() => {
+    write_file("incident.txt", "peer 10\n")
+    for (given, named) in [
+      ("--seed 1", "--seed"),
+      ("--peers=500 --bits 5", "--peers"),
+      ("--departures 20", "--departures"),
+      ("--slow 10", "--slow"),
+      ("--slow-delay 1s", "--slow-delay"),
+      ("--repeats 10 fffff", "TARGET fffff, --repeats"),
+    ] {
+      expect_refusal(
+        "--script incident.txt {given}",
+        "--script has its own targets and network, so it can't be used with {named}",
+      )
+    }
   })
 }
