@@ -50,6 +50,7 @@ data Options {
 
 Options is cli.Cli {
   targets as "TARGET",
+  script as "--script FILE",
   bucket_size as "-k --bucket-size",
   departures as "--departures PERCENT",
   slow as "--slow PERCENT",
@@ -105,12 +106,12 @@ const random_options: List<Text> = [
   "--seed",
 ]
 
-// What was given that a script has no use for. An option's field can't tell us, since it may have
-// been given its default value. But `cli` takes no abbreviations, and no separate value that looks
-// like an option, so the arguments themselves can.
+// An option's field can't tell us this, since it may have been given its default value. But `cli`
+// takes no abbreviations, and no separate value that looks like an option, so the arguments can.
+fn is_given(option: Str) -> Bool { Env.args().any(argument => argument.cut('=').0 == option) }
+
 fn clashes_with_script(targets: [Target]) -> List<Text> {
-  targets.map(target => "TARGET {target}")
-    + random_options.filter(name => Env.args().any(argument => argument.cut('=').0 == name))
+  targets.map(target => "TARGET {target}") + random_options.filter(name => is_given(name))
 }
 
 fn replay_file(path: Path, options: Options) -> u8 {
@@ -139,8 +140,20 @@ fn report_lost_output(error: io.Error) -> u8 {
   io.report(1, "nearest-peers: the output is incomplete: {error}")
 }
 
+// Without a script, missing targets are reported ahead of any bad value, as a required operand is.
+fn report_usage(error: cli.Error) -> u8 {
+  is_bad_value = error.reason is :bad_number | :bad_duration | :invalid
+  if is_bad_value and error.operand_count == 0 and not is_given("--script") {
+    return cli.report(
+      cli.invalid("nearest-peers", "too few arguments for TARGET...: expected at least 1")
+    )
+  }
+
+  cli.report(error)
+}
+
 fn main() -> u8 {
-  options = cli.read<Options>("nearest-peers") catch e { return cli.report(e) }
+  options = cli.read<Options>("nearest-peers") catch e { return report_usage(e) }
   if options.script is some(file) { return replay_file(file.path(), options) }
   io.with_stdout(print => run(options.plan(), options.targets, print)) catch e {
     return report_lost_output(e)

@@ -95,7 +95,12 @@ fn expect_refusal(arguments: Str, message: Str) {
 
 test "a wrong command line is refused" with scenarios {
   with_tool(() => {
-    expect_refusal("", "too few arguments for TARGET...: expected at least 1")
+    for options in ["", "-k 0", "--seed x", "--timeout x", "--bits 2"] {
+      expect_refusal(options, "too few arguments for TARGET...: expected at least 1")
+    }
+
+    expect_refusal("--script incident.txt -k 0", "--bucket-size must be at least 1")
+    expect_refusal("--bogus", "unknown option --bogus")
     for target in ["xyz", "0x", "10000000000000000"] {
       expect_refusal(target, "TARGET must be a hexadecimal number of up to 64 bits")
     }
