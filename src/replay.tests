@@ -1,3 +1,5 @@
+import ./replay_model
+
 const setup = Setup { bucket_size: 1, parallel: 3, timeout: 500ms }
 
 fn reports_of(text: Str, given: Setup = setup) -> List<Report> {
@@ -84,4 +86,120 @@ test "a contact that's present for just one ping keeps its place, however it lag
 
 test "a peer that leaves abandons its challenges" {
   expect evictions_of("{challenge}at 1570ms 1 leaves\nat 1570ms 1 returns").is_empty()
+}
+
+// A busy script for a few peers. Its times are multiples of 10 ms, so that events often coincide.
+fn random_script(seed: Int, bucket_size: Positive) -> Script {
+  var rng = random.new(seed), text = "", away = Set<Id>(), now = 0ms
+  peers = rng.sample(List.filled_by(16, at => u64(at)), 2 + rng.below(7))
+  for peer in peers {
+    var contacts = List<Id>()
+    for other in rng.sample(peers, 1 + rng.below(peers.size)) {
+      rivals = contacts.count(each => (each ^ peer).bit_width() == (other ^ peer).bit_width())
+      if other != peer and rivals < bucket_size { contacts.push(other) }
+    }
+
+    knows = if contacts.is_empty() { "" } else { "knows" }
+    text.add("peer {peer.hex(1)} {knows} {contacts.map(each => each.hex(1)).join(" ")}\n")
+  }
+
+  // A peer often acts several times in a row, so that it can restart with replies still on their
+  // way.
+  var actor = peers[0]
+  for _ in 0..rng.below(80) {
+    now += 10ms * [0, 0, 0, 1, 1, 2, 5, 20][rng.below(8)]
+    if rng.below(2) == 0 { actor = peers[rng.below(peers.size)] }
+    delay = 10ms * [0, 1, 3, 12][rng.below(4)]
+    action = if away.has(actor) {
+      _ = away.swap_remove(actor)
+      "returns"
+    } else {
+      match rng.below(10) {
+        0 | 1 => {
+          away.add(actor)
+          "leaves"
+        }
+        2 => "lags {delay}"
+        3 => "repeats {delay}"
+        4 => "shows"
+        else => "finds {rng.below(16).hex(1)}"
+      }
+    }
+
+    text.add("at {now} {actor.hex(1)} {action}\n")
+  }
+
+  script.parse(text, 4, bucket_size)
+}
+
+// Whether a packet that arrives at this time finds the peer there.
+fn is_present(cues: [Cue], peer: Id, time: Duration) -> Bool {
+  cues.last_where(cue => cue.peer == peer and cue.at <= time)?.act != :leaves
+}
+
+// The harms that must never happen, judged from the script and its reports alone.
+fn expect_no_harm(given: Script, chosen: Setup, reports: [Report]) {
+  var unreported = given.cues.filter_map(cue => if cue.act is :finds(target) {
+    Start { searcher: cue.peer, target, at: cue.at }
+  } else {
+    none
+  })
+
+  wait = ping_timeout(given.cues, chosen.timeout)
+  for report in reports {
+    match report {
+      :answered(start, Trace { steps, .. }, _) | :abandoned(start, steps, _) => {
+        _ = unreported.remove(unreported.find(start) else panic("each search is reported once"))
+        expect_own_steps(given.cues, start, steps, chosen.timeout)
+      }
+      :evicted(at, _, contact, _) => for pings_ago in 1..=3 {
+        expect not is_present(given.cues, contact, at - wait * pings_ago + 10ms)
+      }
+      :buckets(_, _, _) => {}
+    }
+  }
+
+  expect unreported.is_empty()
+}
+
+// A peer can only have replied if it was there to be asked during this search, and can only have
+// timed out if this search has lasted that long.
+fn expect_own_steps(cues: [Cue], start: Start, steps: [Step], timeout: Duration) {
+  for step in steps {
+    if step.cause is :timed_out(_) { expect step.elapsed >= timeout }
+    :replied(peer) = step.cause else continue
+    (earliest, latest) = (start.at + 10ms, start.at + step.elapsed - 10ms)
+    expect earliest <= latest
+    expect is_present(cues, peer, earliest)
+      or cues.any(cue => cue.peer == peer and cue.act is :returns and earliest <= cue.at <= latest)
+  }
+}
+
+fn check_random_script(seed: Int, chosen: Setup) -> replay_model.Model {
+  given = random_script(seed, chosen.bucket_size)
+  var reports = List<Report>()
+  tally = run(given, chosen, report => reports.push(report))
+  expect_no_harm(given, chosen, reports)
+  model = replay_model.run(given, chosen)
+  expect reports == model.reports and tally == model.tally
+  model
+}
+
+type Few = Int where 1 <= it <= 3
+type Ticks = Int where 1 <= it <= 20
+
+test "any script does no harm, and runs as the plain model does" (
+  seed: Int,
+  bucket_size: Few,
+  parallel: Few,
+  timeout: Ticks,
+) {
+  _ = check_random_script(seed, Setup { bucket_size, parallel, timeout: 5ms * timeout })
+}
+
+test "random scripts do put the rules to the test" {
+  models = List.filled_by(300, seed => check_random_script(seed, Setup { ..setup, timeout: 40ms }))
+  expect models.sum(model => model.tally.evictions) >= 10
+  expect models.sum(model => model.stale_replies) >= 10
+  expect models.sum(model => model.reports.count(each => each is :abandoned(_, _, _))) >= 10
 }
