@@ -1,6 +1,6 @@
 // The rules that each node follows. A node does no input or output and reads no clock: it's told of
 // each packet and timer, and returns what it wants done.
-part node_rules, proofs/ending, proofs/node
+part node_rules, proofs/ending, proofs/node, proofs/restarting
 
 import ./history { Exchange, History }
 import ./ids { Distance, Id }

@@ -61,6 +61,12 @@ fn network_for(given: Script, setup: Setup) -> Network {
 }
 
 fn ping_timeout(cues: [Cue], query_timeout: Duration) -> Duration {
+  require query_timeout > 0s
+
+  // Rule 1: a pong comes strictly before the deadline, with no lag or with any in the script.
+  claim result > latency * 2
+  claim every cue in cues { cue.act is not :lags(lag) or result > latency * 2 + lag }
+
   var longest_lag = 0s
   for cue in cues {
     if cue.act is :lags(lag) { longest_lag = max(longest_lag, lag) }
