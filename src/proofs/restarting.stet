@@ -23,6 +23,8 @@ pub fn no_later_search_is_named(
   actions = give(edit node, earlier)
   spec unused = node.next_search
   for change in meanwhile {
+    // The count never goes back, even at a restart, so it stays above every number in those
+    // actions.
     invariant node.next_search >= unused
 
     match change {
