@@ -2,6 +2,7 @@
 
 A Kademlia lookup core, a simulated network to run it in, and a command that drives them. For each
 target, the command shows the shrinking shortlist, the peers that timed out and the final answer.
+The network and its faults are drawn from a seed, or replayed from a script.
 
 ## Running it
 
@@ -53,6 +54,81 @@ tmp/main --peers 5000 --bits 32 -k 20 --seed 7 deadbeef       # a larger one
 The exit code is 0 after a run, even if nobody replied, and 2 for a wrong command line. Nearly all of
 the running time goes into joining the peers: about 6 seconds for 10,000 and 45 for 50,000.
 
+## Replaying a script
+
+`--script FILE` runs a network and faults of your own, with nothing random and no joining.
+
+```
+$ cat incident.txt
+peer 10 knows 80 c0
+peer 80 knows 8e
+peer c0
+peer 8e
+at 0ms 10 finds 8f  # 80 will name 8e
+at 5ms c0 leaves
+at 1s 10 shows
+
+$ tmp/main --script incident.txt --bits 8
+Target 8f from 10 at 0 ms
+      time  event         radius  shortlist
+      0 ms  started       4f      80 c0
+     20 ms  80 replied    4f      8e 80 c0
+    500 ms  c0 timed out  0f      8e 80
+  Timed out: c0
+  Answer after 500 ms:
+    8e at distance 01
+    80 at distance 0f
+  Nearest peers that are still there, but weren't found: none
+
+At 1000 ms 10 knows c0 80 8e
+
+In all: 5 packets (0 slow, 0 repeated), 1 departure, 0 evictions
+```
+
+Spaces or tabs separate words, and blank lines and comments are ignored. Identifiers are written like
+targets. Times are written as for `--timeout`, and are whole milliseconds from 0 to 24h.
+
+`peer` lines come first. Each peer is there from the start, with just the contacts given, quietest
+first. Then come `at TIME PEER` lines, whose times never decrease. Each ends with one of these.
+
+| Action | What the peer does |
+|-|-|
+| `finds TARGET` | Starts a search. Searches may overlap, even one peer's. |
+| `leaves` | Abandons its searches and challenges. Packets that arrive while it's away are lost, but those that it has sent still arrive. |
+| `returns` | Restarts with only the contacts on its `peer` line, and no lag or repeats. Packets that are still on their way reach it. |
+| `lags TIME` | Holds up each reply and pong that it sends from now on by that long. `0ms` ends this. |
+| `repeats TIME` | Makes each packet that it sends from now on arrive again that much later. `0ms` ends this. |
+| `shows` | Prints its buckets, as in `At 0 ms 10 knows 11 \| 80 c0`: the nearest bucket first, and the quietest contact first in each. |
+
+A packet takes 10 ms. A ping waits for `--timeout`, plus 20 ms, plus the script's longest lag. At one
+instant, the script's lines go first, and then packets and timers, in the order they were sent or set.
+The run ends when nothing remains to happen.
+
+Reports come in the order that they happen. A search is printed when it ends, with its times counted
+from its start. If its peer leaves first, it's printed then, oldest first, and ends with a line such as
+`Abandoned after 30 ms`. An eviction is printed as `At 1580 ms 10 evicted 80 for c0`. The last line
+counts each `leaves` as a departure.
+
+`--bits`, `-k`, `--parallel` and `--timeout` apply. Targets, any other option or an unreadable file
+make it exit with 2. So does a bad script, which prints nothing but the number of its first bad line
+and the reason, on standard error. These are bad:
+
+- A malformed or misplaced line, or an identifier that's wider than `--bits`.
+- A peer that isn't declared, or is declared twice.
+- Knowing oneself, one contact twice, or more contacts than a bucket holds.
+- `returns` for a peer that's present, or anything else for one that's away.
+
+A script with 5,000 peers and 5,000 searches takes about a second, or about 8 if nearly all of the
+peers have left.
+
+## Limits
+
+- A contact "still answers" if it answers one of three pings. One that misses all three can be evicted,
+  even if it comes back later.
+- Peers don't lie. They only leave, lag and repeat themselves, so a node believes what it's told.
+- A peer that has replied stays in the answer, even if it then leaves or its next page times out.
+- Identifiers have at most 64 bits.
+
 ## How it works
 
 | In src/ | |
@@ -61,8 +137,9 @@ the running time goes into joining the peers: about 6 seconds for 10,000 and 45 
 | search | One lookup. It keeps every candidate, so the next one takes over from any that times out, and a late reply still counts. Replies come in pages, so departed peers in one can't hide the live ones behind them. |
 | node | The rules that each node follows: packets and timers in, actions out. It does no input or output, so another transport can drive it. |
 | history, node_rules | The rules of a search and a node, as the claims state them. None of it runs. |
-| proofs/ | The reasoning behind the claims, and the proof that every search ends. |
+| proofs/ | The reasoning behind the claims, and the proofs that every search ends and that none outlives a restart. |
 | network, joining, scenario | The simulator, how peers join it, and when its faults begin. |
+| script, replay | Reading a script, and running it in the simulator. |
 | main, report | The command and its output. |
 
 ## What's proved
@@ -72,8 +149,9 @@ terms of what goes into the node and what comes out. The numbers are those of th
 
 - **Contacts.** A bucket never holds more than k contacts. While it has fewer, any peer that belongs
   in it becomes a contact as soon as the node hears from it.
-- **Evictions (1).** A node only loses a contact after sending it three pings, each of which had the
-  full ping timeout, with no packet from that contact since the first. A node answers every ping.
+- **Evictions (1).** Unless it restarts, a node only loses a contact after sending it three pings, each
+  of which had the full ping timeout, with no packet from that contact since the first. A node answers
+  every ping.
 - **Answers (2, 3).** An answer is exactly the k nearest of the peers that replied to that search's
   queries, or all of them if there are fewer, in strict order of distance. A late reply counts, and
   so does a peer whose next page timed out.
@@ -81,19 +159,27 @@ terms of what goes into the node and what comes out. The numbers are those of th
   enough to be in the answer, was asked and has replied or had its full time. So has each further
   page that any peer offered, if it could name such a peer. A search has heard of its node's
   contacts when it began, and of every peer in the replies that it counted.
-- **Ending (5).** Every search ends, as long as its node's timers fire, however late. It only asks for
-  the first page of a peer that it has heard of, or a page that a reply offered, and never twice.
+- **Ending (5).** Every search ends, as long as its node doesn't restart and its timers fire, however
+  late. It only asks for the first page of a peer that it has heard of, or a page that a reply offered,
+  and never twice.
 - **Repeats (6).** A reply changes nothing in a search unless it's the first to one of its queries.
 - **Asking at once (7).** A search never has more queries in flight than its limit, and only has
   fewer if it has asked everyone on its shortlist.
+- **Restarts (8).** A restarted node has no contacts, challenges or searches. No search that it starts
+  has the number of an earlier query or timer, and a reply or a timer counts only for the search whose
+  number it has.
 - **Replies.** A node answers every query with a page of exactly its contacts in that page's range of
   distances, nearest first, so the pages skip none and repeat none.
 - **No crashes.** No packet makes a node panic, and nor does any timer that it set.
 
+Outside the node, one thing is proved: the wait that's worked out for a script's pings is longer than a
+round trip plus any lag in that script.
+
 ### Where the proofs stop
 
 - They end at the node. They take on trust the time that it's told, who a packet is from, and that its
-  actions are carried out.
+  actions are carried out. Rule 8 needs a peer to come back by `restarted`, which keeps its count of
+  searches, and not as a new node.
 - Rule 1 is proved for a contact that answers a ping in time. Whether the ping timeout is long enough
   is up to whoever sets it.
 - A search is proved to end, but not to end soon. Any peer that kept inventing identifiers or pages
@@ -117,6 +203,10 @@ with a timer for pinging itself, which it never sets, or is asked for more than 
 - That the command's ping timeout outlasts the slowest pong, so that only peers that have really left
   are evicted. A test has every node search at once under generated mixes of faults, and checks the
   rules from the packets. Its busy runs have to include a pong slower than three query timeouts.
+- Scripts: reading them, and replaying them. Random scripts are compared with a slow, plain simulator.
+  Their reports are also checked against the script alone: each search is reported exactly once (9), no
+  contact is evicted that was present for one of its pings (1), and every peer that replied was there
+  to be asked during that search (8).
 - That with no faults, a search finds exactly the nearest peers in the whole network.
 - That however many peers left beforehand, a search misses no live contact of a peer that replied to
   it, unless its answer is full of nearer ones.
