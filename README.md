@@ -187,9 +187,9 @@ round trip plus any lag in that script.
 - An answer isn't proved to be the nearest peers in the whole network, and under faults it sometimes
   isn't. A peer that's off the shortlist and hasn't replied isn't asked or waited for, though it may
   know of nearer ones.
-- The claims about actions are on `start_search`, `receive` and `wake`. Any other method of a node is
-  proved to drop no contact and to leave every search alone, but the actions that a new one returned
-  would need their own claims.
+- The claims about actions are on `start_search`, `receive` and `wake`. Any other method that changes a
+  node is proved to drop no contact and to leave every search alone, but the actions that a new one
+  returned would need their own claims.
 
 ### What's checked at run time
 
