@@ -1,13 +1,10 @@
 # Notes
 
 ## Open questions
-- **Does a ping's repeat count as one of a contact's three pings?** Here a contact is "present for a
-  ping" if it's there when the first copy arrives, 10 ms after it's sent. A ping's wait allows for
-  lags but not for repeats. So a contact that misses all three, and is back for a repeat, only keeps
-  its place if its pong still beats the last deadline.
-- **May a reply from before a restart make a contact?** Here it does, like any packet that reaches the
-  peer, and it can start a challenge. So its sender can be a candidate in a later search, which has to
-  ask it afresh. The reply itself, and the peers that it names, count in no search.
+- **Should meeting a peer whose bucket is full start a challenge?** Here it doesn't: the bucket turns
+  it away, since only a stranger's query or reply starts one, and a peer that's met may not even be
+  there. Running searches still take it. But if that bucket is full of peers that have left, a search
+  that starts after the meeting won't know of it.
 
 ## Rules that must always hold
 1. A contact that still answers is never evicted to make room for a stranger. "Still answers" means
@@ -23,6 +20,7 @@
 8. Nothing that a peer asked or was waiting for before it left counts in a search that it starts after
    returning.
 9. Every search in a script is reported exactly once, answered or abandoned.
+10. Being met never counts as having replied, to a query or to a ping.
 
 ## Other rules
 ### Without a script
@@ -37,7 +35,11 @@
 - A `#` starts a comment anywhere in a line, and a comment may hold any bytes. Lines end in LF or CR LF.
 - `knows` needs at least one contact.
 - A contact counts as declared if any line begins with `peer` and its identifier. If that line is
-  malformed or misplaced, it's the one that's blamed. An `at` line's peer has to be declared above it.
+  malformed or misplaced, it's the one that's blamed. An `at` line's peer, and any peer that it
+  meets, have to be declared above it.
+- A contact that was met is like any other: later searches start from it, and replies name it.
+- A search keeps a peer that's met even if it's too far for the shortlist, or its bucket is full. It's
+  asked if it gets on the shortlist later, and there's no `met` row then.
 - A reply that's held up has already been sent, so it and its repeat arrive even if their sender leaves.
   A repeat is timed from the first copy's arrival, after any lag.
 - In the totals, a packet is slow or repeated if its sender had that fault when it was sent, even if
