@@ -48,6 +48,20 @@ pub fn Bucket.hear(edit self, peer: Id) {
   if @contacts.size < @capacity { @contacts.push(peer) }
 }
 
+// Takes in a peer that nothing has been heard from, so it's the quietest. That's no sign of life:
+// it moves no contact, and neither starts nor ends a challenge.
+pub fn Bucket.meet(edit self, peer: Id) {
+  claim @challenge == old @challenge
+  claim @contacts
+    == if (old @contacts).has(peer) or (old @contacts).size == @capacity {
+      old @contacts
+    } else {
+      [peer] + old @contacts
+    }
+
+  if @contacts.size < @capacity and not @contacts.has(peer) { @contacts.insert(0, peer) }
+}
+
 // Starts a challenge for a stranger that found no room, and returns the contact to ping. A bucket
 // has one challenge at a time, so a flood of strangers doesn't cause a flood of pings.
 pub fn Bucket.challenge_for(edit self, stranger: Id, now: Duration) -> Id? {

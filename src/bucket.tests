@@ -53,3 +53,25 @@ test "there's no challenge while there's room, for a contact, or during another"
   expect bucket.challenge_for(9, 0s) == 1
   expect bucket.challenge_for(8, 0s) is none
 }
+
+test "a peer that's met is the quietest, and so the first to be challenged" {
+  var bucket = Bucket(3, 1s)
+  bucket.hear(1)
+  bucket.meet(2)
+  bucket.meet(3)
+  expect bucket.contacts == [3, 2, 1]
+  expect bucket.challenge_for(9, 0s) == 3
+}
+
+test "a contact that's met stays where it is" {
+  var bucket = Bucket(4, 1s)
+  for peer in [1, 2, 3] { bucket.hear(u64(peer)) }
+  bucket.meet(each(1, 2, 3))
+  expect bucket.contacts == [1, 2, 3]
+}
+
+test "a meeting changes nothing in a full bucket, and doesn't save the contact that was pinged" {
+  var bucket = challenged()
+  bucket.meet(each(1, 2, 8, 9))
+  expect bucket == challenged()
+}

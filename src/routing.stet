@@ -59,6 +59,15 @@ pub fn Table.hear(edit self, peer: Id) {
   if peer != @owner { @buckets[bucket_index(@owner, peer)].hear(peer) }
 }
 
+// Takes in a peer that nothing has been heard from, if it's a stranger and its bucket has room.
+pub fn Table.meet(edit self, peer: Id) {
+  claim every contact: Id {
+    if (old self).knows(contact) { @knows(contact) }
+  }
+
+  if peer != @owner { @buckets[bucket_index(@owner, peer)].meet(peer) }
+}
+
 // Returns the contact to ping, if this stranger gets to challenge one.
 pub fn Table.challenge_for(edit self, stranger: Id, now: Duration) -> Id? {
   claim every contact: Id { @knows(contact) == (old self).knows(contact) }

@@ -19,6 +19,12 @@ test "a stranger challenges a contact in its own bucket" {
   expect routes.contacts() == [5, 8]
 }
 
+test "a peer that's met is offered to its own bucket, unless it's the owner" {
+  var routes = table_of(0, 2, [4, 8, 9])
+  for peer in [5, 10, 0, 1] { routes.meet(u64(peer)) }
+  expect routes.contacts() == [1, 5, 4, 8, 9]
+}
+
 test "nearness is by exclusive or, and not by subtraction" {
   routes = table_of(0, 8, [6, 7, 8, 9, 15])
   expect routes.page(8, 0, 4) == Page { start: 0, peers: [8, 9, 15, 6], next: 15 }
