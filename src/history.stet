@@ -1,5 +1,6 @@
 // The rules of a search, stated in terms of what can be seen from outside it: the queries that it
-// sent, the replies that came and the timers that fired. All of this is for proofs, and never runs.
+// sent, the replies that came, the timers that fired and the peers that were met. All of this is
+// for proofs, and never runs.
 import ./ids { Distance, Id }
 import ./routing { Page }
 import ./search { Limits }
@@ -20,6 +21,7 @@ pub spec data History {
   target: Id,
   limits: Limits,
   contacts: List<Id>,  // The owner's contacts when the search began.
+  met: List<Id> = [],  // The peers that it first heard of when the owner met them.
   exchanges: List<Exchange> = [],
 }
 
@@ -49,6 +51,12 @@ pub spec fn History.after_timer(self, peer: Id, now: Duration) -> History {
   }
 }
 
+// Rule 10: a peer that's met has been heard of, and that's all. It settles no query.
+pub spec fn History.after_meeting(self, peer: Id) -> History {
+  if peer == @owner or @has_heard_of(peer) { return self }
+  History { ..self, met: @met + [peer] }
+}
+
 pub spec fn History.is_waiting(self) -> Bool {
   any each in @exchanges { each.is_in_flight() }
 }
@@ -63,6 +71,7 @@ pub spec fn History.has_reply_from(self, peer: Id) -> Bool {
 
 pub spec fn History.has_heard_of(self, peer: Id) -> Bool {
   @contacts.has(peer)
+    or @met.has(peer)
     or any each in @exchanges { each.reply is some(page) and page.peers.has(peer) }
 }
 

@@ -231,6 +231,18 @@ pub fn Search.receive(edit self, peer: Id, page: Page) -> Bool {
   true
 }
 
+// Takes in a peer from outside, as if a reply had named it. Returns whether it's a new candidate.
+pub fn Search.meet(edit self, peer: Id) -> Bool {
+  claim @history == (old @history).after_meeting(peer)
+  claim result == (peer != @owner and not (old @history).has_heard_of(peer))
+  claim if not result { identical(self, old self) }
+
+  known = @candidates.size
+  consider(edit @candidates, [peer], @owner, @target)
+  @history = proof_only(@history.after_meeting(peer))
+  @candidates.size > known
+}
+
 // Stops waiting for this peer if its time is up, and returns whether it was.
 pub fn Search.expire(edit self, peer: Id, now: Duration) -> Bool {
   claim @history == (old @history).after_timer(peer, now)

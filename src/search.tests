@@ -147,5 +147,37 @@ test "a page from off the shortlist isn't waited for if it's too far, or once it
   expect search.answer() == [10, 20]
 }
 
+test "a peer that's met is asked once there's room, and isn't a result unless it replies" {
+  var search = start([10, 20])
+  _ = search.ask_all()
+  expect search.meet(5)
+  expect search.shortlist() == [5, 10] and search.ask_all().is_empty()
+  expect not search.reply(5, [])  // It hasn't been asked yet.
+  expect search.reply(10, []) and search.reply(20, [])
+  expect search.answer() is none
+  expect search.ask_all() == [5]
+  expect search.expire(5, 1s)
+  expect search.answer() == [10, 20]
+}
+
+test "a peer that's met beyond the shortlist takes over when another times out" {
+  var search = start([10], width: 1)
+  _ = search.ask_all()
+  expect search.meet(20)
+  expect search.shortlist() == [10] and search.ask_all().is_empty()
+  expect search.expire(10, 1s)
+  expect search.ask_all(1s) == [20]
+}
+
+test "meeting the owner, or a peer that has been heard of, changes nothing" {
+  var search = start([10, 20, 30, 40])
+  _ = search.ask_all()
+  expect search.reply(10, []) and search.expire(20, 1s)
+  expect search.ask_all(1s) == [30]
+  before = search
+  expect not search.meet(each(10, 20, 30, 40, 99))
+  expect search.candidates == before.candidates
+}
+
 expect start([]).answer() == List<Id>()
 expect start([99]).answer() == List<Id>()
