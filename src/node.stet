@@ -1,5 +1,5 @@
 // The rules that each node follows. A node does no input or output and reads no clock: it's told of
-// each packet and timer, and returns what it wants done.
+// each packet, timer and meeting, and returns what it wants done.
 part node_rules, proofs/ending, proofs/node, proofs/restarting
 
 import ./history { Exchange, History }
@@ -27,7 +27,7 @@ pub type Message =
 pub type Timer = query(search: SearchId, peer: Id) | ping(contact: Id)
 
 // What has just happened to a search.
-pub type Cause = started | replied(Id) | timed_out(Id)
+pub type Cause = started | replied(Id) | timed_out(Id) | met(Id)
 
 pub type Notice =
   | progress(search: SearchId, cause: Cause, shortlist: List<Id>)
@@ -67,7 +67,9 @@ pub type Node {
     }
   }
 
-  claim every method except [start_search, receive, wake] { identical(@searches, old @searches) }
+  claim every method except [start_search, meet, receive, wake] {
+    identical(@searches, old @searches)
+  }
 
   // No search's number is used again.
   claim every id, _ in @searches { id < @next_search }
@@ -163,6 +165,36 @@ pub fn Node.start_search(
   // Every contact is a candidate, so there are others to try if all the nearest ones have left.
   @searches[id] = Search(@routes.owner, target, limits, @routes.contacts())
   (id, advance(edit @searches, id, :started, now))
+}
+
+// Learns of a peer from outside, as from a tracker. That peer isn't told, and may be away.
+pub fn Node.meet(edit self, peer: Id, now: Duration) -> List<Action> {
+  claim never panics
+  claim sets_valid_timers(result, @routes.owner)
+  claim if (old @routes).has_room_for(peer, @settings.bucket_size) { @routes.knows(peer) }
+
+  // Rule 10: it's no sign of life, so it answers no ping, moves no contact and ends no challenge.
+  claim @unanswered == old @unanswered and pings_in(result, now).size == 0
+  claim if (old @routes).knows(peer) { identical(@routes, old @routes) }
+  claim every index, each in @routes.buckets {
+    each.challenge == (old @routes).buckets[index].challenge
+  }
+
+  // Every running search hears of it.
+  claim only_serves(result, old @searches, @searches)
+  claim every id, before in old @searches {
+    serves(result, id, before.history.after_meeting(peer), now, @searches.get(id))
+  }
+
+  @routes.meet(peer)
+
+  // Searches are numbered in order, so this puts the oldest first.
+  var actions = List<Action>()
+  for id in @searches.keys().sorted() {
+    if @searches[id].meet(peer) { actions.append(advance(edit @searches, id, :met(peer), now)) }
+  }
+
+  actions
 }
 
 pub fn Node.receive(edit self, from: Id, message: Message, now: Duration) -> List<Action> {

@@ -84,3 +84,45 @@ test "a restart forgets a node's contacts and challenges" {
   node.introduce(8)
   for round in 1..=3 { expect node.wake(:ping(8), 5s * round).is_empty() }
 }
+
+// The first search ends by itself, which mustn't disturb the order of the others.
+test "each running search takes a peer that's met, oldest first, and asks it if it's near enough" {
+  var node = node_knowing([8])
+  for target in [8, 5, 9, 6] { _ = node.start_search(u64(target), 1, 0s) }
+  expect node.receive(8, last_page(0, []), 0s).has(:notify(:finished(0, [8])))
+  expect node.meet(4, 0.5s) == [
+    :notify(:progress(1, :met(4), [4])),
+    :send(4, :find(1, 5, 0)),
+    :wake(1.5s, :query(1, 4)),
+    :notify(:progress(2, :met(4), [8])),
+    :notify(:progress(3, :met(4), [4])),
+    :send(4, :find(3, 6, 0)),
+    :wake(1.5s, :query(3, 4)),
+  ]
+  expect node.meet(each(0, 4, 8), 0.6s).is_empty()
+  expect node.routes.contacts() == [4, 8]
+}
+
+test "a search takes a peer that's met even if its bucket is full, and nobody is pinged" {
+  var node = node_knowing([8])
+  (id, _) = node.start_search(9, 1, 0s)
+  expect node.meet(9, 0s)
+    == [:notify(:progress(id, :met(9), [9])), :send(9, :find(id, 9, 0)), :wake(1s, :query(id, 9))]
+  expect node.routes.contacts() == [8]
+  expect node.receive(9, last_page(id, []), 5ms).has(:send(8, :ping))  // As for any stranger.
+}
+
+test "a search takes a peer that's met even if it became a contact after the search began" {
+  var node = node_knowing([8])
+  (id, _) = node.start_search(5, 1, 0s)
+  _ = node.receive(4, :ping, 0s)
+  expect node.meet(4, 0s).has(:send(4, :find(id, 5, 0)))
+}
+
+test "meeting a pinged contact doesn't keep its place" {
+  var node = node_knowing([8])
+  _ = node.receive(9, :find(0, 9, 0), 0s)
+  expect node.meet(8, 1s).is_empty()
+  for round in 1..=3 { _ = node.wake(:ping(8), 5s * round) }
+  expect node.routes.contacts() == [9]
+}

@@ -41,8 +41,8 @@ fn progress(target: Id, steps: [Step], bits: Bits) -> Text {
   timeline(target, steps, bits) + "  Timed out: {timeouts(steps, bits)}\n"
 }
 
-// Has a row for each timeout, and for each reply that changed the shortlist. The radius is the
-// distance of the farthest peer on the list.
+// Has a row for each timeout, and for each reply or meeting that changed the shortlist. The radius
+// is the distance of the farthest peer on the list.
 fn timeline(target: Id, steps: [Step], bits: Bits) -> Text {
   last = steps.last() else panic("a search has at least its start")
   time_width = max(time(last).size, min_time_width)
@@ -54,6 +54,10 @@ fn timeline(target: Id, steps: [Step], bits: Bits) -> Text {
       :replied(peer) => {
         if at > 0 and step.shortlist == steps[at - 1].shortlist { continue }
         "{hex(peer, bits)} replied"
+      }
+      :met(peer) => {
+        if not step.shortlist.has(peer) { continue }
+        "{hex(peer, bits)} met"
       }
     }
 
@@ -79,7 +83,7 @@ fn timeouts(steps: [Step], bits: Bits) -> Text {
   var notes = Map<Id, Text>(), replied = Set<Id>()
   for step in steps {
     match step.cause {
-      :started => {}
+      :started | :met(_) => {}
       :timed_out(peer) => notes[peer] = if replied.has(peer) { " (replied earlier)" } else { "" }
       :replied(peer) => {
         replied.add(peer)

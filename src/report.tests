@@ -25,6 +25,22 @@ test "a search shows its timeouts, and the replies that changed its shortlist" {
     """
 }
 
+test "a meeting has a row if it changed the shortlist, and isn't taken for a reply" {
+  steps = [
+    Step { elapsed: 0ms, cause: :started, shortlist: [0x31] },
+    Step { elapsed: 5ms, cause: :met(0x80), shortlist: [0x31] },
+    Step { elapsed: 9ms, cause: :met(0x12), shortlist: [0x12] },
+    Step { elapsed: 509ms, cause: :timed_out(0x12), shortlist: [0x31] },
+  ]
+  expect progress(0x10, steps, 8).lines() == [
+    "      time  event         radius  shortlist",
+    "      0 ms  started       21      31",
+    "      9 ms  12 met        02      12",
+    "    509 ms  12 timed out  21      31",
+    "  Timed out: 12",
+  ]
+}
+
 test "a search with nobody to ask" {
   trace = Trace { steps: [Step { elapsed: 0s, cause: :started, shortlist: [] }], answer: [] }
   expect search(1, trace, 5) == """
