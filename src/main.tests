@@ -313,6 +313,158 @@ test "a contact that returns just in time for its third ping keeps its place" wi
   with_tool(() => expect_replay("--bits 8 -k 1", text, output))
 }
 
+test "a stranded search carries on from a peer that's met" with scenarios {
+  text = """
+    peer 10 knows 80
+    peer 80
+    peer 8e knows 88
+    peer 88
+    at 0ms 80 leaves
+    at 0ms 10 finds 8f
+    at 100ms 10 meets 8e
+    at 1s 10 shows
+    """
+  output = """
+    Target 8f from 10 at 0 ms
+          time  event         radius  shortlist
+          0 ms  started       0f      80
+        100 ms  8e met        0f      8e 80
+        120 ms  8e replied    0f      8e 88 80
+        500 ms  80 timed out  07      8e 88
+      Timed out: 80
+      Answer after 500 ms:
+        8e at distance 01
+        88 at distance 07
+      Nearest peers that are still there, but weren't found: none
+
+    At 1000 ms 10 knows 80 8e 88
+
+    In all: 5 packets (0 slow, 0 repeated), 1 departure, 0 evictions
+
+    """
+  with_tool(() => expect_replay("--bits 8", text, output))
+}
+
+test "a peer that's met is the quietest contact, isn't told, and is forgotten at a restart"
+    with scenarios {
+  text = """
+    peer 10 knows 80 c0
+    peer 80
+    peer c0
+    peer 8e
+    peer 11
+    at 0ms 10 meets 8e
+    at 0ms 10 meets 80
+    at 0ms 10 meets 11
+    at 0ms 10 shows
+    at 1s 8e shows
+    at 1s 10 leaves
+    at 2s 10 returns
+    at 2s 10 shows
+    """
+  output = """
+    At 0 ms 10 knows 11 | 8e 80 c0
+
+    At 1000 ms 8e knows nobody
+
+    At 2000 ms 10 knows 80 c0
+
+    In all: 0 packets (0 slow, 0 repeated), 1 departure, 0 evictions
+
+    """
+  with_tool(() => expect_replay("--bits 8", text, output))
+}
+
+test "meeting a peer isn't a reply, and doesn't undo its timeout" with scenarios {
+  text = """
+    peer 10 knows 80
+    peer 80
+    peer 8e
+    at 0ms 80 leaves
+    at 0ms 8e leaves
+    at 0ms 10 finds 8f
+    at 400ms 10 meets 8e
+    at 600ms 80 returns
+    at 600ms 10 meets 80
+    """
+  output = """
+    Target 8f from 10 at 0 ms
+          time  event         radius  shortlist
+          0 ms  started       0f      80
+        400 ms  8e met        0f      8e 80
+        500 ms  80 timed out  01      8e
+        900 ms  8e timed out  -       none
+      Timed out: 80, 8e
+      Answer after 900 ms: nobody replied
+      Nearest peers that are still there, but weren't found: 80
+
+    In all: 2 packets (0 slow, 0 repeated), 2 departures, 0 evictions
+
+    """
+  with_tool(() => expect_replay("--bits 8", text, output))
+}
+
+test "a meeting reaches every running search, with a row if it gets on the shortlist"
+    with scenarios {
+  text = """
+    peer 10 knows 80
+    peer 80
+    peer 20
+    at 0ms 80 lags 200ms
+    at 0ms 10 finds 81
+    at 30ms 10 finds 21
+    at 40ms 10 finds 22
+    at 50ms 10 meets 20
+    """
+  output = """
+    Target 21 from 10 at 30 ms
+          time  event         radius  shortlist
+          0 ms  started       a1      80
+         20 ms  20 met        01      20
+      Timed out: none
+      Answer after 40 ms:
+        20 at distance 01
+      Nearest peers that are still there, but weren't found: none
+
+    Target 22 from 10 at 40 ms
+          time  event         radius  shortlist
+          0 ms  started       a2      80
+         10 ms  20 met        02      20
+      Timed out: none
+      Answer after 30 ms:
+        20 at distance 02
+      Nearest peers that are still there, but weren't found: none
+
+    Target 81 from 10 at 0 ms
+          time  event         radius  shortlist
+          0 ms  started       01      80
+      Timed out: none
+      Answer after 220 ms:
+        80 at distance 01
+      Nearest peers that are still there, but weren't found: none
+
+    In all: 10 packets (3 slow, 0 repeated), 0 departures, 0 evictions
+
+    """
+  with_tool(() => expect_replay("--bits 8 -k 1", text, output))
+}
+
+test "a peer can't meet itself or one that's undeclared, or anyone while it's away" with scenarios {
+  with_tool(() => {
+    for (lines, message) in [
+      ("at 0ms 10 meets 80\nat 0ms 10 meets 10", "line 4: peer 10 can't meet itself"),
+      ("at 0ms 10 meets 80\nat 0ms 10 meets 8e", "line 4: peer 8e isn't declared"),
+      (
+        "at 0ms 10 leaves\nat 0ms 80 meets 10\nat 0ms 10 meets 80",
+        "line 5: peer 10 is away, so it can only return",
+      ),
+    ] {
+      expect replay_text("", "peer 10\npeer 80\n{lines}\n")
+        == CommandResult { exit_code: 2, stderr: "nearest-peers: {message}\n" }
+    }
+  })
+}
+
 test "--parallel and --timeout apply to a script" with scenarios {
   text = "peer 0 knows 1 2\npeer 1\npeer 2\nat 0s 1 leaves\nat 0s 2 leaves\nat 0s 0 finds 0"
   with_tool(() => {

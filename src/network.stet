@@ -166,6 +166,13 @@ pub fn Network.start_search(
   (id, @perform(searcher, actions))
 }
 
+// The peer learns of another at once, with no packet. Returns what its node has to report.
+pub fn Network.meet(edit self, peer: Id, other: Id) -> List<Notice> {
+  edit meeting = @nodes.get(peer) else panic("the peer is in the network")
+  actions = meeting.meet(other, @now)
+  @perform(peer, actions)
+}
+
 // Gives an event to its node, and returns what that node has to report.
 fn Network.handle(edit self, next: Scheduled) -> List<Notice> {
   @now = next.at

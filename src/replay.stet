@@ -85,6 +85,10 @@ fn Replay.follow(edit self, cue: Cue, contacts: [Id]) -> List<Report> {
   @world.skip_to(cue.at)
   match cue.act {
     :finds(target) => return @start_search(cue.peer, target)
+    :meets(other) => {
+      notices = @world.meet(cue.peer, other)
+      return @record(cue.peer, notices)
+    }
     :leaves => return @depart(cue.peer)
     :returns => @world.add(cue.peer, contacts)
     :lags(lag) => @world.set_lag(cue.peer, lag)

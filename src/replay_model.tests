@@ -70,6 +70,11 @@ fn Model.follow(edit self, cue: Cue, contacts: [Id]) {
       @open.push(Open { id, start: Start { searcher: cue.peer, target, at: @now } })
       @perform(cue.peer, actions, life)
     }
+    :meets(other) => {
+      edit meeting = @peers[cue.peer].node else panic("it's present")
+      actions = meeting.meet(other, @now)
+      @perform(cue.peer, actions, life)
+    }
     :leaves => {
       @peers[cue.peer].node = none
       @tally.departures += 1

@@ -6,13 +6,20 @@ import ./search { Positive }
 
 pub type Time = Duration where 0s <= it <= 24h
 
-pub type Act = finds(target: Id) | leaves | returns | lags(Time) | repeats(Time) | shows
+pub type Act =
+  | finds(target: Id)
+  | meets(other: Id)
+  | leaves
+  | returns
+  | lags(Time)
+  | repeats(Time)
+  | shows
 
 // An `at` line.
 pub data Cue { at: Time, peer: Id, act: Act }
 
 // Only `parse` makes one. So its cues are in order of time, and each is for a peer that's present,
-// other than `returns`, which is for one that's away.
+// other than `returns`, which is for one that's away. A peer only meets another of `peers`.
 pub type Script {
   pub readonly peers: Map<Id, List<Id>> = Map(),  // Each peer's contacts, quietest first.
   pub readonly cues: List<Cue> = [],
@@ -98,10 +105,9 @@ fn Reader.read_cue(edit self, time: Str, name: Str, action: [Str]) {
     fail Mistake { reason: "time {time} is earlier than the one before it" }
   }
 
-  peer = @read_id(name)
-  if not @script.peers.has(peer) { fail Mistake { reason: "peer {name} isn't declared" } }
-
+  peer = @read_declared(name)
   act = @read_act(action)
+  if act == :meets(peer) { fail Mistake { reason: "peer {name} can't meet itself" } }
   if act is :returns {
     if not @away.has(peer) {
       fail Mistake { reason: "peer {name} can't return, as it's present" }
@@ -122,15 +128,22 @@ fn Reader.read_cue(edit self, time: Str, name: Str, action: [Str]) {
 fn Reader.read_act(self, words: [Str]) -> Act {
   match words {
     ["finds", target] => :finds(@read_id(target))
+    ["meets", other] => :meets(@read_declared(other))
     ["leaves"] => :leaves
     ["returns"] => :returns
     ["lags", time] => :lags(read_time(time))
     ["repeats", time] => :repeats(read_time(time))
     ["shows"] => :shows
     else => fail Mistake {
-      reason: "expected `finds TARGET`, `leaves`, `returns`, `lags TIME`, `repeats TIME` or `shows`",
+      reason: "expected `finds TARGET`, `meets PEER`, `leaves`, `returns`, `lags TIME`, `repeats TIME` or `shows`",
     }
   }
+}
+
+fn Reader.read_declared(self, name: Str) -> Id {
+  peer = @read_id(name)
+  if not @script.peers.has(peer) { fail Mistake { reason: "peer {name} isn't declared" } }
+  peer
 }
 
 fn Reader.read_id(self, word: Str) -> Id {

@@ -18,6 +18,7 @@ test "a script has its peers' contacts and its cues, in the order given" {
     at 5ms 80 leaves
     at 1m 80 returns
     at 1m 80 shows
+    at 1m 80 meets 0xC0
     """)
   expect script.peers.keys() == [0x10, 0x11, 0x80, 0xc0]
   expect script.peers[0x10] == [0xc0, 0x11, 0x80] and script.peers[0x11].is_empty()
@@ -28,6 +29,7 @@ test "a script has its peers' contacts and its cues, in the order given" {
     Cue { at: 5ms, peer: 0x80, act: :leaves },
     Cue { at: 1m, peer: 0x80, act: :returns },
     Cue { at: 1m, peer: 0x80, act: :shows },
+    Cue { at: 1m, peer: 0x80, act: :meets(0xc0) },
   ]
 }
 
@@ -62,7 +64,13 @@ test "an identifier has to be hexadecimal and fit in --bits, wherever it is" {
     ("0x", "isn't a hexadecimal number of up to 64 bits"),
     ("10000000000000000", "isn't a hexadecimal number of up to 64 bits"),
   )
-  line = each("peer {word}", "peer 2 knows {word}", "at 0s {word} shows", "at 0s ff finds {word}")
+  line = each(
+    "peer {word}",
+    "peer 2 knows {word}",
+    "at 0s {word} shows",
+    "at 0s ff finds {word}",
+    "at 0s ff meets {word}",
+  )
   expect complaint("peer ff\n{line}") == "line 2: identifier {word} {reason}"
 }
 
@@ -77,6 +85,8 @@ test "a malformed line is refused" {
     "at 0s 1 waits",
     "at 0s 1 finds",
     "at 0s 1 finds 2 3",
+    "at 0s 1 meets",
+    "at 0s 1 meets 2 3",
     "at 0s 1 leaves now",
     "at 0s 1 lags 1 s",
   )
@@ -93,6 +103,7 @@ expect complaint("peer 1 knows 2") == "line 1: peer 2 isn't declared"
 expect complaint("peer 1\nat 0s 2 shows") == "line 2: peer 2 isn't declared"
 expect complaint("peer 1 knows 0x1") == "line 1: peer 1 can't know itself"
 expect complaint("peer 1 knows a A\npeer a") == "line 1: contact A is given twice"
+expect complaint("peer 1\nat 0s 1 meets 0x01") == "line 2: peer 1 can't meet itself"
 
 test "each bucket holds only so many contacts" {
   others = "peer 1\npeer 4\npeer 5\npeer 6\npeer 8"
@@ -102,7 +113,7 @@ test "each bucket holds only so many contacts" {
 }
 
 test "a peer can return if it's away, and do anything else if it isn't" {
-  action = each("finds 1", "leaves", "lags 1s", "repeats 1s", "shows")
+  action = each("finds 1", "meets 2", "leaves", "lags 1s", "repeats 1s", "shows")
   left = "peer 1\npeer 2\nat 0s 1 leaves\n"
   expect complaint("{left}at 0s 1 {action}") == "line 4: peer 1 is away, so it can only return"
   expect complaint("{left}at 0s 2 returns") == "line 4: peer 2 can't return, as it's present"
@@ -115,4 +126,5 @@ test "the first bad line is blamed, even if it takes the whole script to tell th
   expect complaint("peer 1 knows 2\npeer 2 knows").starts_with("line 2:")
   expect complaint("peer 1 knows 2\nat 0s 1 shows\npeer 2").starts_with("line 3:")
   expect complaint("peer 1\nat 0s 2 shows\npeer 2").starts_with("line 2:")
+  expect complaint("peer 1\nat 0s 1 meets 2\npeer 2").starts_with("line 2:")
 }
