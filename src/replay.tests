@@ -89,7 +89,7 @@ test "a peer that leaves abandons its challenges" {
 }
 
 // A busy script for a few peers. Its times are multiples of 10 ms, so that events often coincide.
-fn random_script(seed: Int, bucket_size: Positive) -> Script {
+fn random_script(seed: Int, bucket_size: Positive, has_meetings: Bool) -> Script {
   var rng = random.new(seed), text = "", away = Set<Id>(), now = 0ms
   peers = rng.sample(List.filled_by(16, at => u64(at)), 2 + rng.below(7))
   for peer in peers {
@@ -114,7 +114,7 @@ fn random_script(seed: Int, bucket_size: Positive) -> Script {
       _ = away.swap_remove(actor)
       "returns"
     } else {
-      match rng.below(10) {
+      match rng.below(if has_meetings { 14 } else { 10 }) {
         0 | 1 => {
           away.add(actor)
           "leaves"
@@ -122,7 +122,8 @@ fn random_script(seed: Int, bucket_size: Positive) -> Script {
         2 => "lags {delay}"
         3 => "repeats {delay}"
         4 => "shows"
-        else => "finds {rng.below(16).hex(1)}"
+        5..=9 => "finds {rng.below(16).hex(1)}"
+        else => "meets {peers.filter(peer => peer != actor)[rng.below(peers.size - 1)].hex(1)}"
       }
     }
 
@@ -147,6 +148,10 @@ fn expect_no_harm(given: Script, chosen: Setup, reports: [Report]) {
 
   wait = ping_timeout(given.cues, chosen.timeout)
   for report in reports {
+    if report is :answered(start, trace, _) {
+      expect_fair_answer(given.cues, start, trace, chosen.bucket_size)
+    }
+
     match report {
       :answered(start, Trace { steps, .. }, _) | :abandoned(start, steps, _) => {
         _ = unreported.remove(unreported.find(start) else panic("each search is reported once"))
@@ -162,10 +167,37 @@ fn expect_no_harm(given: Script, chosen: Setup, reports: [Report]) {
   expect unreported.is_empty()
 }
 
+// Being met earns no place in an answer. But a peer that's met during a search is only left out if
+// it timed out, or the answer is full of nearer ones.
+fn expect_fair_answer(cues: [Cue], start: Start, trace: Trace, width: Positive) {
+  causes = trace.steps.map(step => step.cause)
+  expect trace.answer.all(peer => causes.has(:replied(peer)))
+
+  end = start.at + trace.steps[trace.steps.size - 1].elapsed
+  for cue in cues {
+    if cue.peer == start.searcher and start.at < cue.at <= end and cue.act is :meets(met) {
+      nearer = trace.answer.count(peer => (peer ^ start.target) < (met ^ start.target))
+      expect trace.answer.has(met) or causes.has(:timed_out(met)) or nearer == width
+    }
+  }
+}
+
 // A peer can only have replied if it was there to be asked during this search, and can only have
-// timed out if this search has lasted that long.
+// timed out if this search has lasted that long. It can only have been met when the script says so,
+// and if it's new to this search.
 fn expect_own_steps(cues: [Cue], start: Start, steps: [Step], timeout: Duration) {
-  for step in steps {
+  for at, step in steps {
+    if step.cause is :met(met) {
+      expect cues.any(
+        cue => cue.at == start.at + step.elapsed
+          and cue.peer == start.searcher
+          and cue.act == :meets(met)
+      )
+      expect not steps[..at].any(
+        earlier => earlier.cause == step.cause or earlier.shortlist.has(met)
+      )
+    }
+
     if step.cause is :timed_out(_) { expect step.elapsed >= timeout }
     :replied(peer) = step.cause else continue
     (earliest, latest) = (start.at + 10ms, start.at + step.elapsed - 10ms)
@@ -175,8 +207,8 @@ fn expect_own_steps(cues: [Cue], start: Start, steps: [Step], timeout: Duration)
   }
 }
 
-fn check_random_script(seed: Int, chosen: Setup) -> replay_model.Model {
-  given = random_script(seed, chosen.bucket_size)
+fn check_random_script(seed: Int, chosen: Setup, has_meetings: Bool = false) -> replay_model.Model {
+  given = random_script(seed, chosen.bucket_size, has_meetings)
   var reports = List<Report>()
   tally = run(given, chosen, report => reports.push(report))
   expect_no_harm(given, chosen, reports)
@@ -194,7 +226,8 @@ test "any script does no harm, and runs as the plain model does" (
   parallel: Few,
   timeout: Ticks,
 ) {
-  _ = check_random_script(seed, Setup { bucket_size, parallel, timeout: 5ms * timeout })
+  chosen = Setup { bucket_size, parallel, timeout: 5ms * timeout }
+  for has_meetings in [false, true] { _ = check_random_script(seed, chosen, has_meetings) }
 }
 
 test "random scripts do put the rules to the test" {
@@ -202,4 +235,19 @@ test "random scripts do put the rules to the test" {
   expect models.sum(model => model.tally.evictions) >= 10
   expect models.sum(model => model.stale_replies) >= 10
   expect models.sum(model => model.reports.count(each => each is :abandoned(_, _, _))) >= 10
+}
+
+test "random meetings do reach running searches, whose peers then reply or time out" {
+  var replies = 0, timeouts = 0
+  for seed in 0..300 {
+    model = check_random_script(seed, Setup { ..setup, timeout: 40ms }, has_meetings: true)
+    for report in model.reports {
+      :answered(_, trace, _) = report else continue
+      causes = trace.steps.map(step => step.cause)
+      replies += causes.count(cause => cause is :replied(peer) and causes.has(:met(peer)))
+      timeouts += causes.count(cause => cause is :timed_out(peer) and causes.has(:met(peer)))
+    }
+  }
+
+  expect replies >= 10 and timeouts >= 10
 }
