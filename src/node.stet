@@ -188,10 +188,41 @@ pub fn Node.meet(edit self, peer: Id, now: Duration) -> List<Action> {
 
   @routes.meet(peer)
 
-  // Searches are numbered in order, so this puts the oldest first.
+  // Searches are numbered in order, but the map loses that order when one ends.
+  oldest_first = @searches.keys().sorted()
   var actions = List<Action>()
-  for id in @searches.keys().sorted() {
-    if @searches[id].meet(peer) { actions.append(advance(edit @searches, id, :met(peer), now)) }
+  for at, id in oldest_first {
+    invariant every other in oldest_first[at..] {
+      @searches.get(other) == (old @searches).get(other)
+    }
+
+    invariant every action in actions {
+      search_of(action) is some(other) and oldest_first[..at].has(other)
+    }
+
+    invariant every other, before in old @searches {
+      if oldest_first[..at].has(other) {
+        serves(actions, other, before.history.after_meeting(peer), now, @searches.get(other))
+      }
+    }
+
+    next = meet_in(edit @searches, id, peer, now)
+    prove every other, before in old @searches {
+      if oldest_first[..at + 1].has(other) {
+        serves(actions + next, other, before.history.after_meeting(peer), now, @searches.get(other))
+      }
+    } by {
+      other_searches_dont_matter(
+        actions,
+        next,
+        other,
+        before.history.after_meeting(peer),
+        now,
+        @searches.get(other),
+      )
+    }
+
+    actions.append(next)
   }
 
   actions
@@ -316,6 +347,20 @@ fn ping(
 ) -> List<Action> {
   unanswered = proof_only(unanswered + [Ping { contact, at: now }])
   [:send(contact, :ping), :wake(now + timeout, :ping(contact))]
+}
+
+// Tells one search of a peer that was met.
+fn meet_in(
+  edit searches: Map<SearchId, Search>,
+  id: SearchId,
+  peer: Id,
+  now: Duration,
+) -> List<Action> {
+  require searches.has(id)
+  claim (old searches).get(id) is some(before)
+    and serves(result, id, before.history.after_meeting(peer), now, searches.get(id))
+
+  if searches[id].meet(peer) { advance(edit searches, id, :met(peer), now) } else { [] }
 }
 
 // Reports a change to a search, and then either ends it or sends all the queries that it can.

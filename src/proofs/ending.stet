@@ -6,10 +6,11 @@ part of node
 type Input =
   | packet(from: Id, Message, now: Duration)
   | timer(Timer, now: Duration)
+  | meeting(peer: Id, now: Duration)
   | new_search(target: Id, width: Positive, now: Duration)
 
-// The host is shown what the node last asked for, and chooses what happens to it next: any packets,
-// from anyone, in any order. It only has to fire each of the search's timers, however late. If the
+// The host is shown what the node last asked for, and chooses what happens to it next: any packets
+// or meetings, in any order. It only has to fire each of the search's timers, however late. If the
 // search could stall, or go on asking forever, this loop would never end.
 pub fn every_search_ends(
   edit node: Node,
@@ -136,6 +137,12 @@ fn handle(edit node: Node, input: Input, id: SearchId) -> List<Action> {
         before
       }
 
+      proof new_queries_have_timers(actions, id, told, now, node.searches.get(id))
+      actions
+    }
+    :meeting(peer, now) => {
+      actions = node.meet(peer, now)
+      spec told = before.after_meeting(peer)
       proof new_queries_have_timers(actions, id, told, now, node.searches.get(id))
       actions
     }

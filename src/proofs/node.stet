@@ -6,6 +6,26 @@ proof fn leaves_alone(actions: [Action], id: SearchId, running: Search, now: Dur
   claim serves(actions, id, running.history, now, running)
 }
 
+// A search is still served if other searches' actions come before or after its own.
+proof fn other_searches_dont_matter(
+  first: [Action],
+  second: [Action],
+  id: SearchId,
+  history: History,
+  now: Duration,
+  after: Search?,
+) {
+  claim if serves(first, id, history, now, after)
+      and (every action in second { search_of(action) != id }) {
+    serves(first + second, id, history, now, after)
+  }
+
+  claim if serves(second, id, history, now, after)
+      and (every action in first { search_of(action) != id }) {
+    serves(first + second, id, history, now, after)
+  }
+}
+
 // Hearing from one peer says nothing about the pings that another has ignored.
 proof fn other_peers_dont_matter(pings: [Ping], heard: Id, contact: Id) {
   require heard != contact

@@ -44,6 +44,7 @@ fn give(edit node: Node, input: Input) -> List<Action> {
   match input {
     :packet(from, message, now) => node.receive(from, message, now)
     :timer(timer, now) => node.wake(timer, now)
+    :meeting(peer, now) => node.meet(peer, now)
     :new_search(target, width, now) => node.start_search(target, width, now).1
   }
 }
