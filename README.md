@@ -94,11 +94,21 @@ first. Then come `at TIME PEER` lines, whose times never decrease. Each ends wit
 | Action | What the peer does |
 |-|-|
 | `finds TARGET` | Starts a search. Searches may overlap, even one peer's. |
+| `meets PEER` | Learns of that peer at once, as from a tracker. That peer isn't told, and may be away. |
 | `leaves` | Abandons its searches and challenges. Packets that arrive while it's away are lost, but those that it has sent still arrive. |
 | `returns` | Restarts with only the contacts on its `peer` line, and no lag or repeats. Packets that are still on their way reach it. |
 | `lags TIME` | Holds up each reply and pong that it sends from now on by that long. `0ms` ends this. |
 | `repeats TIME` | Makes each packet that it sends from now on arrive again that much later. `0ms` ends this. |
 | `shows` | Prints its buckets, as in `At 0 ms 10 knows 11 \| 80 c0`: the nearest bucket first, and the quietest contact first in each. |
+
+After `at 100ms 10 meets 8e`:
+
+- 8e becomes a contact of 10 if its bucket has room, and is the quietest there. A full bucket turns it
+  away, and pings nobody. Meeting isn't a sign of life, so a peer that's already a contact stays just
+  as it is, even if it's being pinged. A restart forgets whoever was met.
+- Each search that 10 is running, oldest first, takes 8e as a candidate, as if a reply had named it. If
+  that puts it on the shortlist, the search prints a row with the event `8e met`, and asks it as soon as
+  it can. A search that has already heard of 8e is unchanged, even if 8e has timed out in it.
 
 A packet takes 10 ms. A ping waits for `--timeout`, plus 20 ms, plus the script's longest lag. At one
 instant, the script's lines go first, and then packets and timers, in the order they were sent or set.
@@ -116,6 +126,7 @@ and the reason, on standard error. These are bad:
 - A malformed or misplaced line, or an identifier that's wider than `--bits`.
 - A peer that isn't declared, or is declared twice.
 - Knowing oneself, one contact twice, or more contacts than a bucket holds.
+- Meeting oneself.
 - `returns` for a peer that's present, or anything else for one that's away.
 
 A script with 5,000 peers and 5,000 searches takes about a second, or about 8 if nearly all of the
@@ -125,6 +136,10 @@ peers have left.
 
 - A contact "still answers" if it answers one of three pings. One that misses all three can be evicted,
   even if it comes back later.
+- A ping's repeat isn't a further ping, and gets no wait of its own. A contact that's only back for a
+  repeat keeps its place just if its pong beats the third ping's deadline.
+- A reply from before a restart may make its sender a contact, or start a challenge, like any other
+  reply. The reply itself, and the peers that it names, count in no search.
 - Peers don't lie. They only leave, lag and repeat themselves, so a node believes what it's told.
 - A peer that has replied stays in the answer, even if it then leaves or its next page times out.
 - Identifiers have at most 64 bits.
@@ -135,7 +150,7 @@ peers have left.
 |-|-|
 | bucket, routing | A node's contacts. A stranger gets into a full bucket only if the quietest contact ignores three pings. |
 | search | One lookup. It keeps every candidate, so the next one takes over from any that times out, and a late reply still counts. Replies come in pages, so departed peers in one can't hide the live ones behind them. |
-| node | The rules that each node follows: packets and timers in, actions out. It does no input or output, so another transport can drive it. |
+| node | The rules that each node follows: packets, timers and meetings in, actions out. It does no input or output, so another transport can drive it. |
 | history, node_rules | The rules of a search and a node, as the claims state them. None of it runs. |
 | proofs/ | The reasoning behind the claims, and the proofs that every search ends and that none outlives a restart. |
 | network, joining, scenario | The simulator, how peers join it, and when its faults begin. |
@@ -144,11 +159,12 @@ peers have left.
 
 ## What's proved
 
-These hold for one node, whatever packets and timers it's given, and in any order. They're stated in
-terms of what goes into the node and what comes out. The numbers are those of the rules in NOTES.md.
+These hold for one node, whatever packets, timers and meetings it's given, and in any order. They're
+stated in terms of what goes into the node and what comes out. The numbers are those of the rules in
+NOTES.md.
 
 - **Contacts.** A bucket never holds more than k contacts. While it has fewer, any peer that belongs
-  in it becomes a contact as soon as the node hears from it.
+  in it becomes a contact as soon as the node hears from it or meets it.
 - **Evictions (1).** Unless it restarts, a node only loses a contact after sending it three pings, each
   of which had the full ping timeout, with no packet from that contact since the first. A node answers
   every ping.
@@ -158,7 +174,7 @@ terms of what goes into the node and what comes out. The numbers are those of th
 - **Not ending too soon (4).** When a search ends, each peer that it has heard of, and that's near
   enough to be in the answer, was asked and has replied or had its full time. So has each further
   page that any peer offered, if it could name such a peer. A search has heard of its node's
-  contacts when it began, and of every peer in the replies that it counted.
+  contacts when it began, of every peer met since, and of every peer in the replies that it counted.
 - **Ending (5).** Every search ends, as long as its node doesn't restart and its timers fire, however
   late. It only asks for the first page of a peer that it has heard of, or a page that a reply offered,
   and never twice.
@@ -168,9 +184,11 @@ terms of what goes into the node and what comes out. The numbers are those of th
 - **Restarts (8).** A restarted node has no contacts, challenges or searches. No search that it starts
   has the number of an earlier query or timer, and a reply or a timer counts only for the search whose
   number it has.
+- **Meetings (10).** Meeting a peer answers no query or ping, and neither starts nor ends a challenge.
+  Meeting one that's already a contact leaves the buckets just as they are.
 - **Replies.** A node answers every query with a page of exactly its contacts in that page's range of
   distances, nearest first, so the pages skip none and repeat none.
-- **No crashes.** No packet makes a node panic, and nor does any timer that it set.
+- **No crashes.** No packet or meeting makes a node panic, and nor does any timer that it set.
 
 Outside the node, one thing is proved: the wait that's worked out for a script's pings is longer than a
 round trip plus any lag in that script.
@@ -183,13 +201,14 @@ round trip plus any lag in that script.
 - Rule 1 is proved for a contact that answers a ping in time. Whether the ping timeout is long enough
   is up to whoever sets it.
 - A search is proved to end, but not to end soon. Any peer that kept inventing identifiers or pages
-  could keep one going for longer than anyone would wait. Running out of memory isn't covered.
+  could keep one going for longer than anyone would wait, and so could meeting ever more peers.
+  Running out of memory isn't covered.
 - An answer isn't proved to be the nearest peers in the whole network, and under faults it sometimes
   isn't. A peer that's off the shortlist and hasn't replied isn't asked or waited for, though it may
   know of nearer ones.
-- The claims about actions are on `start_search`, `receive` and `wake`. Any other method that changes a
-  node is proved to drop no contact and to leave every search alone, but the actions that a new one
-  returned would need their own claims.
+- The claims about actions are on `start_search`, `meet`, `receive` and `wake`. Any other method that
+  changes a node is proved to drop no contact and to leave every search alone, but the actions that a
+  new one returned would need their own claims.
 
 ### What's checked at run time
 
@@ -206,7 +225,10 @@ with a timer for pinging itself, which it never sets, or is asked for more than 
 - Scripts: reading them, and replaying them. Random scripts are compared with a slow, plain simulator.
   Their reports are also checked against the script alone: each search is reported exactly once (9), no
   contact is evicted that was present for one of its pings (1), and every peer that replied was there
-  to be asked during that search (8).
+  to be asked during that search (8). A peer that's met during a search is in its answer only if it
+  replied (10), and is left out only if it timed out or the answer is full of nearer ones.
+- That a peer that's met is shown as the quietest contact, that searches take it oldest first, and that
+  one that has already heard of it does nothing.
 - That with no faults, a search finds exactly the nearest peers in the whole network.
 - That however many peers left beforehand, a search misses no live contact of a peer that replied to
   it, unless its answer is full of nearer ones.
