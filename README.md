@@ -159,9 +159,9 @@ peers have left.
 
 ## What's proved
 
-These hold for one node, whatever packets, timers and meetings it's given, and in any order. They're
-stated in terms of what goes into the node and what comes out. The numbers are those of the rules in
-NOTES.md.
+These hold for one node, whatever packets, timers and meetings it's given, and in any order. The
+numbers are those of the rules in NOTES.md. A *page* is one reply's worth of a peer's contacts, and a
+*challenge* is the pinging of a contact whose place a stranger wants.
 
 - **Contacts.** A bucket never holds more than k contacts. While it has fewer, any peer that belongs
   in it becomes a contact as soon as the node hears from it or meets it.
@@ -169,8 +169,8 @@ NOTES.md.
   of which had the full ping timeout, with no packet from that contact since the first. A node answers
   every ping.
 - **Answers (2, 3).** An answer is exactly the k nearest of the peers that replied to that search's
-  queries, or all of them if there are fewer, in strict order of distance. A late reply counts, and
-  so does a peer whose next page timed out.
+  queries, or all of them if there are fewer, in strict order of distance. A late reply counts if the
+  search is still running, and so does a peer whose next page timed out.
 - **Not ending too soon (4).** When a search ends, each peer that it has heard of, and that's near
   enough to be in the answer, was asked and has replied or had its full time. So has each further
   page that any peer offered, if it could name such a peer. A search has heard of its node's
@@ -179,15 +179,17 @@ NOTES.md.
   late. It only asks for the first page of a peer that it has heard of, or a page that a reply offered,
   and never twice.
 - **Repeats (6).** A reply changes nothing in a search unless it's the first to one of its queries.
-- **Asking at once (7).** A search never has more queries in flight than its limit, and only has
-  fewer if it has asked everyone on its shortlist.
-- **Restarts (8).** A restarted node has no contacts, challenges or searches. No search that it starts
-  has the number of an earlier query or timer, and a reply or a timer counts only for the search whose
-  number it has.
-- **Meetings (10).** Meeting a peer answers no query or ping, and neither starts nor ends a challenge.
-  Meeting one that's already a contact leaves the buckets just as they are.
+- **Asking at once (7).** A search never waits for more queries at once than `--parallel` allows, and
+  only for fewer if it has asked everyone on its shortlist. It's no longer waiting for one that has
+  timed out, though the reply may still come.
+- **Restarts (8).** A restart forgets every contact, challenge and search. A reply or a timer that's
+  left over from before it counts in no later search. Giving a peer that `returns` the contacts on its
+  `peer` line is only tested.
+- **Meetings (10).** Being met never counts as replying to a query or a ping, and neither starts nor
+  ends a challenge. Meeting a peer that's already a contact leaves the buckets just as they are.
 - **Replies.** A node answers every query with a page of exactly its contacts in that page's range of
-  distances, nearest first, so the pages skip none and repeat none.
+  distances, nearest first. So the pages repeat none, and skip none that it had throughout. A contact
+  that it gains between two pages can be missed.
 - **No crashes.** No packet or meeting makes a node panic, and nor does any timer that it set.
 
 Outside the node, one thing is proved: the wait that's worked out for a script's pings is longer than a
@@ -196,16 +198,16 @@ round trip plus any lag in that script.
 ### Where the proofs stop
 
 - They end at the node. They take on trust the time that it's told, who a packet is from, and that its
-  actions are carried out. Rule 8 needs a peer to come back by `restarted`, which keeps its count of
-  searches, and not as a new node.
+  actions are carried out. Rule 8 needs a peer to keep its count of searches across a restart, as
+  `Node.restarted` does, since a reply names its search by number.
 - Rule 1 is proved for a contact that answers a ping in time. Whether the ping timeout is long enough
   is up to whoever sets it.
 - A search is proved to end, but not to end soon. Any peer that kept inventing identifiers or pages
   could keep one going for longer than anyone would wait, and so could meeting ever more peers.
   Running out of memory isn't covered.
-- An answer isn't proved to be the nearest peers in the whole network, and under faults it sometimes
-  isn't. A peer that's off the shortlist and hasn't replied isn't asked or waited for, though it may
-  know of nearer ones.
+- An answer isn't proved to be the nearest peers in the whole network, and it sometimes isn't: under
+  faults, or in a script even without them. A peer that's off the shortlist and hasn't replied isn't
+  asked or waited for, though it may know of nearer ones.
 - The claims about actions are on `start_search`, `meet`, `receive` and `wake`. Any other method that
   changes a node is proved to drop no contact and to leave every search alone, but the actions that a
   new one returned would need their own claims.
@@ -229,7 +231,8 @@ with a timer for pinging itself, which it never sets, or is asked for more than 
   replied (10), and is left out only if it timed out or the answer is full of nearer ones.
 - That a peer that's met is shown as the quietest contact, that searches take it oldest first, and that
   one that has already heard of it does nothing.
-- That with no faults, a search finds exactly the nearest peers in the whole network.
+- That without a script, and with no faults, a search finds exactly the nearest peers in the whole
+  network.
 - That however many peers left beforehand, a search misses no live contact of a peer that replied to
   it, unless its answer is full of nearer ones.
 - That a node challenges its quietest contact, and does evict a silent one.
