@@ -65,3 +65,45 @@ Each of these was seen, and may be wanted. The scripts use `--bits 8`, and `;` s
 - Odd times and identifiers, CR LF, a byte order mark, bytes that aren't UTF-8, and an empty script.
 - Scripts reached through links, pipes and odd names, and a full disk for the output.
 - Scripts of 5,000 peers and 5,000 searches, with lags, meetings and up to 99% of the peers gone.
+
+## 2027-01-07, at fc222e6
+
+No new bug was found. The code hasn't changed since the review above, so its bug is still open.
+
+### For the owner to decide
+
+Each of these was seen, and may be wanted. The scripts use `--bits 8`, and `;` stands for a new line.
+
+1. **A search can fail while its peer knows a live contact.** `peer 10 knows 80; peer 80; peer 8e knows 10;
+   at 0ms 80 leaves; at 0ms 10 finds 8f; at 100ms 8e finds 10; at 200ms 10 shows`. It prints
+   `10 knows 80 8e`, yet 10's search ends at 500 ms with "nobody replied". A running search takes a peer
+   that's met, but not one that has just queried its node. README.md lists what a search has heard of.
+2. **A peer that has dropped off the shortlist can still hold a search up.** With `-k 1 --parallel 1
+   --timeout 1m`: `peer 10 knows 80; peer 80; peer 8e; at 0ms 80 leaves; at 0ms 10 finds 8f;
+   at 1ms 10 meets 8e`. The shortlist is just 8e from 1 ms, but the answer takes 60,020 ms, since the query
+   to 80 still counts toward `--parallel`. That keeps rule 7, but NOTES.md also says that a search
+   "doesn't wait for a first reply from a peer that has dropped off the shortlist".
+3. **A departed contact can cost every later search a full timeout.** `peer 10 knows 80 8e; peer 80;
+   peer 8e; at 0ms 80 leaves`, and then `10 finds 8f` at 0ms, 1h and 24h. Each takes 500 ms, where 8e
+   replies in 20. NOTES.md says that a timeout evicts nobody, and a bucket with room never pings.
+4. **A script whose lines end in CR alone can pass for an empty one.** If it begins with a comment, as in
+   `printf '# incident\rpeer 10\rat 0ms 10 shows\r'`, all of it is taken for that comment. The program
+   prints totals of zero, and exits with 0. Without the comment, it's refused at line 1.
+
+### What was tried
+
+- The tickets' promises that old runs print what they did, against builds of the earlier commits. 6,000
+  command lines, mostly wrong ones, and 1,500 seeded runs matched 3cc3e79 in output, errors and exit code.
+  2,606 random scripts without `meets` matched ac509c3.
+- 5,000 random scripts, checked with no model of the code. Flipping the same bits in every identifier,
+  shuffling the `peer` lines, moving the times up to 24h, doubling each `meets`, `lags` and `repeats`, and
+  dropping `shows` changed only what they should. Every search was reported once, none of 6,298 evicted
+  contacts was present for a ping, and the "weren't found" lines agreed with the script.
+- A script cut short at every byte, given twice, in UTF-16, with a terminal escape in it, and with the
+  program's own output after it. A FIFO, a script or a reader that stalls for 75 s, and a closed output.
+- `--script` given twice and with clashing or bad options, and a timeout of 20.5 ms.
+- 5,000 peers and 5,000 searches as rings, stars and trees, with clustered 64-bit identifiers, with half of
+  the identifier space gone, with every peer lagging by up to a minute, and with a million meetings or
+  250,000 restarts. None took over 20 s, though `-k 20` with every peer lagging 30 s took 1.5 GB.
+- Scripts of 50,000 peers and 50,000 searches, or of 200,000 searches, took 20 s each. Without a script,
+  50,000 targets took 4 s, and `--peers 50000 -k 20 --bits 64` took 101 s.
