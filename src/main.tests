@@ -498,6 +498,20 @@ test "a bad script prints nothing, and its first bad line is named" with scenari
   })
 }
 
+test "a CR that isn't followed by LF makes its line bad, even in a comment" with scenarios {
+  with_tool(() => {
+    for (text, number) in [
+      ("# incident\rpeer 10\rat 0ms 10 shows\r", 1),
+      ("peer 10\r\nat 0ms 10 shows # then\rat 1s 10 shows\r\n", 2),
+    ] {
+      expect replay_text("", text) == CommandResult {
+        exit_code: 2,
+        stderr: "nearest-peers: line {number}: a CR isn't followed by LF, and only LF ends a line\n",
+      }
+    }
+  })
+}
+
 test "a script that can't be read is named" with scenarios {
   with_tool(() => {
     expect run_command("--script lost.txt") == CommandResult {
