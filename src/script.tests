@@ -39,6 +39,22 @@ test "spacing, comments, line endings and the spelling of an identifier don't ma
   expect read("") == Script {}
 }
 
+// A CR can go anywhere: in a word, in a comment, on a blank line, before an LF or at the very end.
+test "a CR either belongs to an LF, or its line is blamed for it" (places: List<u8>) {
+  clean = "# incident\npeer 1 knows 2\n\npeer 2\nat 0s 1 shows # then\nat 1s 2 shows\n"
+  var text: Text = clean
+  for place in places.first_items(3) { text.insert(Int(place) % (text.size + 1), "\r") }
+
+  positions = List.filled_by(text.size, at => at)
+  stray = positions.first_where(at => text[at] == '\r' and text.get(at + 1) != '\n')
+  if stray is some(at) {
+    number = text[..at].count("\n") + 1
+    expect complaint(text) == "line {number}: a CR isn't followed by LF, and only LF ends a line"
+  } else {
+    expect read(text) == read(clean)
+  }
+}
+
 test "a time is written as for --timeout" {
   (word, time) = each(("0", 0s), ("1.5s", 1500ms), ("2000us", 2ms), ("1h30m", 90m), ("1d", 24h))
   expect read("peer 1\nat {word} 1 lags {word}").cues
