@@ -32,7 +32,7 @@
 - A packet takes 10 to 50 ms, and its repeat up to 50 ms more. Only a packet to a departed peer is lost.
 
 ### With a script
-- A `#` starts a comment anywhere in a line, and a comment may hold any bytes. Lines end in LF or CR LF.
+- A `#` starts a comment anywhere in a line, and a comment may hold any bytes but a CR or an LF.
 - `knows` needs at least one contact.
 - A contact counts as declared if any line begins with `peer` and its identifier. If that line is
   malformed or misplaced, it's the one that's blamed. An `at` line's peer, and any peer that it

@@ -85,8 +85,9 @@ At 1000 ms 10 knows c0 80 8e
 In all: 5 packets (0 slow, 0 repeated), 1 departure, 0 evictions
 ```
 
-Spaces or tabs separate words, and blank lines and comments are ignored. Identifiers are written like
-targets. Times are written as for `--timeout`, and are whole milliseconds from 0 to 24h.
+Lines end in LF or CR LF. Spaces or tabs separate words, and blank lines and comments are ignored.
+Identifiers are written like targets. Times are written as for `--timeout`, and are whole milliseconds
+from 0 to 24h.
 
 `peer` lines come first. Each peer is there from the start, with just the contacts given, quietest
 first. Then come `at TIME PEER` lines, whose times never decrease. Each ends with one of these.
@@ -124,6 +125,7 @@ make it exit with 2. So does a bad script, which prints nothing but the number o
 and the reason, on standard error. These are bad:
 
 - A malformed or misplaced line, or an identifier that's wider than `--bits`.
+- A CR that isn't followed by LF, even in a comment.
 - A peer that isn't declared, or is declared twice.
 - Knowing oneself, one contact twice, or more contacts than a bucket holds.
 - Meeting oneself.

@@ -37,14 +37,21 @@ type Reader {
   script: Script = Script {},
 }
 
-const separators = ascii_set(" \t")
+// A line with a CR is bad, but it still has to declare its peer, so that the blame falls there.
+const separators = ascii_set(" \t\r")
 
 // Fails at the first bad line.
 pub fn parse(text: Str, bits: Bits, bucket_size: Positive) -> Script {
-  lines = text.lines().map(line => words_of(line))
-  var reader = Reader { bits, bucket_size, declared: declared_in(lines) }
-  for index, words in lines {
-    reader.read_line(words) catch e { fail BadLine { number: index + 1, reason: e.reason } }
+  lines = text.lines()
+  words = lines.map(line => words_of(line))
+  var reader = Reader { bits, bucket_size, declared: declared_in(words) }
+  for index, line in lines {
+    number = index + 1
+    if line.has('\r') {
+      fail BadLine { number, reason: "a CR isn't followed by LF, and only LF ends a line" }
+    }
+
+    reader.read_line(words[index]) catch e { fail BadLine { number, reason: e.reason } }
   }
 
   reader.script

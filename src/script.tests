@@ -41,7 +41,7 @@ test "spacing, comments, line endings and the spelling of an identifier don't ma
 
 // A CR can go anywhere: in a word, in a comment, on a blank line, before an LF or at the very end.
 test "a CR either belongs to an LF, or its line is blamed for it" (places: List<u8>) {
-  clean = "# incident\npeer 1 knows 2\n\npeer 2\nat 0s 1 shows # then\nat 1s 2 shows\n"
+  clean = "# incident\npeer 1\n\npeer 2 knows 1\nat 0s 1 shows # then\nat 1s 2 shows\n"
   var text: Text = clean
   for place in places.first_items(3) { text.insert(Int(place) % (text.size + 1), "\r") }
 
@@ -140,6 +140,8 @@ test "the first bad line is blamed, even if it takes the whole script to tell th
   expect complaint("peer 1 knows 2\nnonsense\npeer 3").starts_with("line 1:")
   expect complaint("peer 1 knows 2\nnonsense\npeer 2").starts_with("line 2:")
   expect complaint("peer 1 knows 2\npeer 2 knows").starts_with("line 2:")
+  expect complaint("peer 1 knows 2\npeer 2\r").starts_with("line 2: a CR")
+  expect complaint("peer 1 knows 2\n# next\rpeer 2\n") == "line 1: peer 2 isn't declared"
   expect complaint("peer 1 knows 2\nat 0s 1 shows\npeer 2").starts_with("line 3:")
   expect complaint("peer 1\nat 0s 2 shows\npeer 2").starts_with("line 2:")
   expect complaint("peer 1\nat 0s 1 meets 2\npeer 2").starts_with("line 2:")
