@@ -313,6 +313,50 @@ test "a contact that returns just in time for its third ping keeps its place" wi
   with_tool(() => expect_replay("--bits 8 -k 1", text, output))
 }
 
+test "a stranger that wins a place stands by its last packet" with scenarios {
+  text = """
+    peer 10 knows 80 90
+    peer 80
+    peer 90 knows 10
+    peer c0 knows 10
+    at 0ms 80 leaves
+    at 0ms c0 finds 10
+    at 100ms c0 leaves
+    at 1s 90 finds 10
+    at 2s 10 shows
+    """
+  output = """
+    Target 10 from c0 at 0 ms
+          time  event         radius  shortlist
+          0 ms  started       00      10
+         20 ms  10 replied    80      10 90
+      Timed out: none
+      Answer after 40 ms:
+        10 at distance 00
+        90 at distance 80
+      Nearest peers that are still there, but weren't found: none
+
+    Target 10 from 90 at 1000 ms
+          time  event         radius  shortlist
+          0 ms  started       d0      10 c0
+         20 ms  10 replied    90      10 80
+        500 ms  c0 timed out  90      10 80
+        520 ms  80 timed out  00      10
+      Timed out: c0, 80
+      Answer after 520 ms:
+        10 at distance 00
+      Nearest peers that are still there, but weren't found: none
+
+    At 1570 ms 10 evicted 80 for c0
+
+    At 2000 ms 10 knows c0 90
+
+    In all: 11 packets (0 slow, 0 repeated), 2 departures, 1 eviction
+
+    """
+  with_tool(() => expect_replay("--bits 8 -k 2", text, output))
+}
+
 test "a stranded search carries on from a peer that's met" with scenarios {
   text = """
     peer 10 knows 80
