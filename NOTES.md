@@ -21,6 +21,7 @@
    returning.
 9. Every search in a script is reported exactly once, answered or abandoned.
 10. Being met never counts as having replied, to a query or to a ping.
+11. Every bucket is always quietest first.
 
 ## Other rules
 ### Without a script

@@ -17,6 +17,9 @@ pub type Bucket {
   pub readonly ping_timeout: Duration,
   pub readonly contacts: List<Id> = [],  // The one that has been quiet the longest is first.
   pub readonly challenge: Challenge? = none,
+
+  // The sender of each packet from this bucket's range, in the order they were handled.
+  senders: ProofOnly<List<Id>> = proof_only([]),
 }
   claim @contacts.size <= @capacity
   claim every i in 0..@contacts.size {
@@ -27,6 +30,24 @@ pub type Bucket {
       and @contacts[0] == open.contact
       and not @contacts.has(open.stranger)
   }
+
+  // Rule 11: the contacts are always quietest first.
+  claim every i in 0..@contacts.size {
+    every j in 0..i { last_heard(@senders, @contacts[j]) <= last_heard(@senders, @contacts[i]) }
+  }
+
+  // While there's room, nobody has been turned away, so a stranger that's met has sent nothing.
+  claim @contacts.size == @capacity or every peer: Id {
+    @contacts.has(peer) or last_heard(@senders, peer) == 0
+  }
+
+// The number of this peer's last packet, counting from 1, or 0 if there was none.
+spec fn last_heard(senders: [Id], peer: Id) -> Int {
+  claim 0 <= result <= senders.size
+
+  last = senders.last() else return 0
+  if last == peer { senders.size } else { last_heard(senders[..senders.size - 1], peer) }
+}
 
 // What the node has to do or report when a ping has gone unanswered.
 pub type Verdict = ping_again(contact: Id) | evicted(contact: Id, stranger: Id)
@@ -43,6 +64,7 @@ pub fn Bucket.hear(edit self, peer: Id) {
   // A contact that answers is out of danger, and nobody else is put in danger.
   claim if @challenge is some(open) { open.contact != peer and @challenge == old @challenge }
 
+  @senders = proof_only(@senders + [peer])
   if @challenge is some(open) and open.contact == peer { @challenge = none }
   if @contacts.find(peer) is some(at) { _ = @contacts.remove(at) }
   if @contacts.size < @capacity { @contacts.push(peer) }
@@ -62,7 +84,7 @@ pub fn Bucket.meet(edit self, peer: Id) {
   if @contacts.size < @capacity and not @contacts.has(peer) { @contacts.insert(0, peer) }
 }
 
-// Starts a challenge for a stranger that found no room, and returns the contact to ping. A bucket
+// Starts a challenge for a stranger whose packet has just found no room, and returns the contact to ping. A bucket
 // has one challenge at a time, so a flood of strangers doesn't cause a flood of pings.
 pub fn Bucket.challenge_for(edit self, stranger: Id, now: Duration) -> Id? {
   claim @contacts == old @contacts
@@ -73,6 +95,7 @@ pub fn Bucket.challenge_for(edit self, stranger: Id, now: Duration) -> Id? {
 
   if @challenge is not none or @contacts.size < @capacity or @contacts.has(stranger) { return none }
   contact = @contacts[0]
+  @senders = proof_only(@senders + [stranger])
   @challenge = Challenge { contact, stranger, pings_sent: 1, deadline: now + @ping_timeout }
   contact
 }

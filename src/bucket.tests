@@ -73,5 +73,5 @@ test "a contact that's met stays where it is" {
 test "a meeting changes nothing in a full bucket, and doesn't save the contact that was pinged" {
   var bucket = challenged()
   bucket.meet(each(1, 2, 8, 9))
-  expect bucket == challenged()
+  expect bucket.contacts == challenged().contacts and bucket.challenge == challenged().challenge
 }

@@ -12,7 +12,14 @@ import ./script { Cue, Script }
 type Input = packet(from: Id, Message) | timer(Timer)
 data Pending { at: Duration, to: Id, life: Int, input: Input }
 
-data Peer { node: Node?, life: Int = 0, lag: Duration = 0s, repeat: Duration = 0s }
+data Peer {
+  node: Node?,
+  heard: List<Id>,  // The contacts on its line, and then the sender of each packet that reached it.
+  life: Int = 0,
+  lag: Duration = 0s,
+  repeat: Duration = 0s,
+}
+
 data Open { id: SearchId, start: Start, steps: List<Step> = [] }
 
 pub type Model {
@@ -37,7 +44,7 @@ pub fn run(given: Script, setup: Setup) -> Model {
 
   var model = Model { settings }, cues = copy given.cues
   for id, contacts in given.peers {
-    model.peers[id] = Peer { node: model.new_node(id, contacts) }
+    model.peers[id] = Peer { node: model.new_node(id, contacts), heard: contacts }
   }
 
   while (cues.map(cue => cue.at) + model.pending.map(each => each.at)).min() is some(now) {
@@ -45,14 +52,25 @@ pub fn run(given: Script, setup: Setup) -> Model {
     if cues.first()?.at == now {
       cue = cues.remove(0)
       model.follow(cue, given.peers[cue.peer])
+      model.expect_quietest_first(cue.peer)
     } else {
       first = model.pending.find_where(each => each.at == now) else panic("something is due")
       next = model.pending.remove(first)
       model.deliver(next)
+      model.expect_quietest_first(next.to)
     }
   }
 
   model
+}
+
+// Rule 11, judged by the packets that have reached this peer.
+fn Model.expect_quietest_first(self, id: Id) {
+  peer = @peers[id]
+  present = peer.node else return
+  for bucket in present.routes.buckets {
+    expect bucket.contacts.map(contact => peer.heard.find_last_where(each => each == contact) else -1).is_sorted()
+  }
 }
 
 fn Model.new_node(self, id: Id, contacts: [Id]) -> Node {
@@ -84,7 +102,7 @@ fn Model.follow(edit self, cue: Cue, contacts: [Id]) {
 
       @open.retain(each => each.start.searcher != cue.peer)
     }
-    :returns => @peers[cue.peer] = Peer { node: @new_node(cue.peer, contacts), life: life + 1 }
+    :returns => @peers[cue.peer] = Peer { node: @new_node(cue.peer, contacts), heard: contacts, life: life + 1 }
     :lags(lag) => @peers[cue.peer].lag = lag
     :repeats(repeat) => @peers[cue.peer].repeat = repeat
     :shows => {
@@ -97,6 +115,7 @@ fn Model.follow(edit self, cue: Cue, contacts: [Id]) {
 
 fn Model.deliver(edit self, next: Pending) {
   is_stale = next.life != @peers[next.to].life
+  if next.input is :packet(from, _) { @peers[next.to].heard.push(from) }
   edit present = @peers[next.to].node else return
   actions: List<Action> = match next.input {
     :timer(timer) => if is_stale { [] } else { present.wake(timer, @now) }
