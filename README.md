@@ -111,6 +111,10 @@ After `at 100ms 10 meets 8e`:
   that puts it on the shortlist, the search prints a row with the event `8e met`, and asks it as soon as
   it can. A search that has already heard of 8e is unchanged, even if 8e has timed out in it.
 
+In every run, a stranger that wins a place in a bucket stands by the last packet that came from it,
+counting the one that began the challenge and any since. Packets at one instant count in the order
+they're handled.
+
 A packet takes 10 ms. A ping waits for `--timeout`, plus 20 ms, plus the script's longest lag. At one
 instant, the script's lines go first, and then packets and timers, in the order they were sent or set.
 The run ends when nothing remains to happen.

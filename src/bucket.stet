@@ -10,7 +10,13 @@ pub const pings_before_eviction = 3
 pub type Capacity = Int where it >= 1
 
 // Nothing has been heard from `contact` since the challenge began.
-pub data Challenge { contact: Id, stranger: Id, pings_sent: Int, deadline: Duration }
+pub data Challenge {
+  contact: Id,
+  stranger: Id,
+  place: Int,  // How many of the other contacts are quieter than the stranger.
+  pings_sent: Int,
+  deadline: Duration,
+}
 
 pub type Bucket {
   pub readonly capacity: Capacity,
@@ -33,13 +39,23 @@ pub type Bucket {
 
   // Rule 11: the contacts are always quietest first.
   claim every i in 0..@contacts.size {
-    every j in 0..i { last_heard(@senders, @contacts[j]) <= last_heard(@senders, @contacts[i]) }
+    every j in 0..i {
+      last_heard(@senders, @contacts[j]) <= last_heard(@senders, @contacts[i])
+    }
+  }
+  claim if @challenge is some(open) {
+    0 <= open.place < @contacts.size and every i in 1..@contacts.size {
+      if i <= open.place {
+        last_heard(@senders, @contacts[i]) <= last_heard(@senders, open.stranger)
+      } else {
+        last_heard(@senders, open.stranger) <= last_heard(@senders, @contacts[i])
+      }
+    }
   }
 
   // While there's room, nobody has been turned away, so a stranger that's met has sent nothing.
-  claim @contacts.size == @capacity or every peer: Id {
-    @contacts.has(peer) or last_heard(@senders, peer) == 0
-  }
+  claim @contacts.size == @capacity
+    or every peer: Id { @contacts.has(peer) or last_heard(@senders, peer) == 0 }
 
 // The number of this peer's last packet, counting from 1, or 0 if there was none.
 spec fn last_heard(senders: [Id], peer: Id) -> Int {
@@ -62,10 +78,19 @@ pub fn Bucket.hear(edit self, peer: Id) {
   claim if (old @contacts).size < @capacity { @contacts.has(peer) }
 
   // A contact that answers is out of danger, and nobody else is put in danger.
-  claim if @challenge is some(open) { open.contact != peer and @challenge == old @challenge }
+  claim if @challenge is some(open) {
+    open.contact != peer
+      and old @challenge is some(before)
+      and open == Challenge { ..before, place: open.place }
+  }
 
   @senders = proof_only(@senders + [peer])
   if @challenge is some(open) and open.contact == peer { @challenge = none }
+  if edit @challenge is some(open) {
+    if peer == open.stranger { open.place = @contacts.size - 1 }
+    if @contacts.find(peer) is some(at) and at <= open.place { open.place -= 1 }
+  }
+
   if @contacts.find(peer) is some(at) { _ = @contacts.remove(at) }
   if @contacts.size < @capacity { @contacts.push(peer) }
 }
@@ -84,19 +109,33 @@ pub fn Bucket.meet(edit self, peer: Id) {
   if @contacts.size < @capacity and not @contacts.has(peer) { @contacts.insert(0, peer) }
 }
 
-// Starts a challenge for a stranger whose packet has just found no room, and returns the contact to ping. A bucket
-// has one challenge at a time, so a flood of strangers doesn't cause a flood of pings.
+// Starts a challenge for a stranger whose packet has just found no room, and returns the contact to
+// ping. A bucket has one challenge at a time, so a flood of strangers doesn't cause a flood of
+// pings.
 pub fn Bucket.challenge_for(edit self, stranger: Id, now: Duration) -> Id? {
   claim @contacts == old @contacts
   claim if result is none { @challenge == old @challenge }
   claim if result is some(contact) {
-    @challenge == Challenge { contact, stranger, pings_sent: 1, deadline: now + @ping_timeout }
+    @challenge == Challenge {
+      contact,
+      stranger,
+      place: @contacts.size - 1,
+      pings_sent: 1,
+      deadline: now + @ping_timeout,
+    }
   }
 
   if @challenge is not none or @contacts.size < @capacity or @contacts.has(stranger) { return none }
   contact = @contacts[0]
   @senders = proof_only(@senders + [stranger])
-  @challenge = Challenge { contact, stranger, pings_sent: 1, deadline: now + @ping_timeout }
+  @challenge = Challenge {
+    contact,
+    stranger,
+    place: @contacts.size - 1,
+    pings_sent: 1,
+    deadline: now + @ping_timeout,
+  }
+
   contact
 }
 
@@ -137,6 +176,6 @@ pub fn Bucket.expire(edit self, now: Duration) -> Verdict? {
 
   @challenge = none
   _ = @contacts.remove(0)
-  @contacts.push(open.stranger)
+  @contacts.insert(open.place, open.stranger)
   :evicted(open.contact, open.stranger)
 }

@@ -41,7 +41,25 @@ test "another contact's answer doesn't save the one that was pinged" {
   var bucket = challenged()
   bucket.hear(2)
   for second in 1..=3 { _ = bucket.expire(1s * second) }
-  expect bucket.contacts == [2, 9]
+  expect bucket.contacts == [9, 2]
+}
+
+test "a stranger that wins a place stands by its last packet, even among those of one instant" {
+  cases: List<(List<Id>, List<Id>)> = [
+    ([], [2, 3, 9]),
+    ([2], [3, 9, 2]),
+    ([2, 2, 8], [3, 9, 2]),
+    ([3, 2], [9, 3, 2]),
+    ([3, 9, 2], [3, 9, 2]),
+    ([3, 2, 9], [3, 2, 9]),
+  ]
+  (heard, order) = cases[each(0..cases.size)]
+  var bucket = Bucket(3, 1s)
+  for peer in [1, 2, 3, 9] { bucket.hear(u64(peer)) }
+  expect bucket.challenge_for(9, 0s) == 1
+  for peer in heard { bucket.hear(peer) }
+  for second in 1..=3 { _ = bucket.expire(1s * second) }
+  expect bucket.contacts == order
 }
 
 test "there's no challenge while there's room, for a contact, or during another" {

@@ -69,7 +69,9 @@ fn Model.expect_quietest_first(self, id: Id) {
   peer = @peers[id]
   present = peer.node else return
   for bucket in present.routes.buckets {
-    expect bucket.contacts.map(contact => peer.heard.find_last_where(each => each == contact) else -1).is_sorted()
+    expect bucket.contacts
+      .map(contact => peer.heard.find_last_where(each => each == contact) else -1)
+      .is_sorted()
   }
 }
 
@@ -102,7 +104,11 @@ fn Model.follow(edit self, cue: Cue, contacts: [Id]) {
 
       @open.retain(each => each.start.searcher != cue.peer)
     }
-    :returns => @peers[cue.peer] = Peer { node: @new_node(cue.peer, contacts), heard: contacts, life: life + 1 }
+    :returns => @peers[cue.peer] = Peer {
+      node: @new_node(cue.peer, contacts),
+      heard: contacts,
+      life: life + 1,
+    }
     :lags(lag) => @peers[cue.peer].lag = lag
     :repeats(repeat) => @peers[cue.peer].repeat = repeat
     :shows => {
