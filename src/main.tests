@@ -357,6 +357,61 @@ test "a stranger that wins a place stands by its last packet" with scenarios {
   with_tool(() => expect_replay("--bits 8 -k 2", text, output))
 }
 
+test "a stranded peer is rescued by meeting a live one" with scenarios {
+  text = """
+    peer 10 knows 80
+    peer 80
+    peer 8e
+    at 0ms 80 leaves
+    at 1s 10 meets 8e
+    at 20s 10 finds 8f
+    """
+  output = """
+    At 2560 ms 10 evicted 80 for 8e
+
+    Target 8f from 10 at 20000 ms
+          time  event         radius  shortlist
+          0 ms  started       01      8e
+      Timed out: none
+      Answer after 20 ms:
+        8e at distance 01
+      Nearest peers that are still there, but weren't found: none
+
+    In all: 5 packets (0 slow, 0 repeated), 1 departure, 1 eviction
+
+    """
+  with_tool(() => expect_replay("--bits 8 -k 1", text, output))
+}
+
+test "a search starts from a peer that was met, while its challenge runs" with scenarios {
+  text = """
+    peer 10 knows 80
+    peer 80
+    peer 8e
+    at 0ms 80 leaves
+    at 1s 10 meets 8e
+    at 1s 10 finds 8f
+    at 2s 10 shows
+    """
+  output = """
+    Target 8f from 10 at 1000 ms
+          time  event         radius  shortlist
+          0 ms  started       01      8e
+      Timed out: none
+      Answer after 20 ms:
+        8e at distance 01
+      Nearest peers that are still there, but weren't found: none
+
+    At 2000 ms 10 knows 80
+
+    At 2560 ms 10 evicted 80 for 8e
+
+    In all: 5 packets (0 slow, 0 repeated), 1 departure, 1 eviction
+
+    """
+  with_tool(() => expect_replay("--bits 8 -k 1", text, output))
+}
+
 test "a stranded search carries on from a peer that's met" with scenarios {
   text = """
     peer 10 knows 80
