@@ -173,6 +173,9 @@ pub fn Node.meet(edit self, peer: Id, now: Duration) -> List<Action> {
   claim sets_valid_timers(result, @routes.owner)
   claim if (old @routes).has_room_for(peer, @settings.bucket_size) { @routes.knows(peer) }
 
+  // A peer that's met is never turned away by a bucket that isn't even pinging a contact.
+  claim peer == @routes.owner or @routes.knows(peer) or @routes.bucket_for(peer).challenge is not none
+
   // Rule 10: it's no sign of life, so it answers no ping, moves no contact and ends no challenge.
   claim @unanswered == old @unanswered and pings_in(result, now).size == 0
   claim if (old @routes).knows(peer) { identical(@routes, old @routes) }

@@ -1,4 +1,5 @@
 import ./replay_model
+import ./routing
 
 const setup = Setup { bucket_size: 1, parallel: 3, timeout: 500ms }
 
@@ -228,6 +229,28 @@ test "any script does no harm, and runs as the plain model does" (
 ) {
   chosen = Setup { bucket_size, parallel, timeout: 5ms * timeout }
   for has_meetings in [false, true] { _ = check_random_script(seed, chosen, has_meetings) }
+}
+
+// The search starts before, during or after the pings, which take 135 to 420 ms.
+test "a peer whose contacts have all left finds any live peer that it has met" (
+  seed: Int,
+  bucket_size: Few,
+  timeout: Ticks,
+  delay: u8,
+  target: u8,
+) {
+  var rng = random.new(seed), routes = routing.Table(0, bucket_size, 1s)
+  peers = rng.sample(List.filled_by(15, at => u64(at + 1)), 15)
+  for peer in peers[1..] { routes.hear(peer) }
+  departed = routes.contacts().map(peer => peer.hex(1))
+  live = peers[0].hex(1)
+
+  var text = "peer 0 knows {departed.join(" ")}\npeer {live}\n"
+  for peer in departed { text.add("peer {peer}\n") }
+  for peer in departed { text.add("at 0s {peer} leaves\n") }
+  text.add("at 1s 0 meets {live}\nat {1s + 2ms * Int(delay)} 0 finds {target.hex(1)}")
+  reports = reports_of(text, Setup { ..setup, bucket_size, timeout: 20ms + 5ms * timeout })
+  expect reports.any(report => report is :answered(_, trace, _) and trace.answer == [peers[0]])
 }
 
 test "random scripts do put the rules to the test" {

@@ -36,6 +36,12 @@ pub spec fn Table.knows(self, peer: Id) -> Bool {
   any each in @buckets { each.contacts.has(peer) }
 }
 
+pub spec fn Table.bucket_for(self, peer: Id) -> Bucket {
+  require peer != @owner
+
+  @buckets[bucket_index(@owner, peer)]
+}
+
 pub spec fn Table.has_room_for(self, peer: Id, bucket_size: Int) -> Bool {
   peer != @owner and @buckets[bucket_index(@owner, peer)].contacts.size < bucket_size
 }
