@@ -1,15 +1,16 @@
 # Notes
 
 ## Open questions
-- **Should meeting a peer whose bucket is full start a challenge?** Here it doesn't: the bucket turns
-  it away, since only a stranger's query or reply starts one, and a peer that's met may not even be
-  there. Running searches still take it. But if that bucket is full of peers that have left, a search
-  that starts after the meeting won't know of it.
+- **Should a meeting help if the peer that's met is already challenging, because of its own packet?**
+  Here it doesn't, since a meeting didn't begin that challenge. Running searches take the peer, but one
+  that starts before the challenge ends won't know of it. With `--bits 8 -k 1`, the last search here
+  ends with "nobody replied": `peer 10 knows 80; peer 80; peer 8e knows 10; at 0ms 80 leaves;
+  at 0ms 8e finds 10; at 100ms 10 meets 8e; at 200ms 10 finds 8f`.
 
 ## Rules that must always hold
 1. A contact that still answers is never evicted to make room for a stranger. "Still answers" means
    that it answers one of three pings. In a script, one that's present for any of them is never
-   evicted, however it lags.
+   evicted, however it lags and whoever is met.
 2. An answer contains only peers that replied to that search.
 3. An answer is in exact order of distance from the target, and names no peer twice.
 4. A search ends only when its nearest candidates have all answered or timed out, and so has every
@@ -38,7 +39,8 @@
 - A contact counts as declared if any line begins with `peer` and its identifier. If that line is
   malformed or misplaced, it's the one that's blamed. An `at` line's peer, and any peer that it
   meets, have to be declared above it.
-- A contact that was met is like any other: later searches start from it, and replies name it.
+- A contact that was met is like any other: later searches start from it, and replies name it. Replies
+  don't name a stranger that's still challenging.
 - A search keeps a peer that's met even if it's too far for the shortlist, or its bucket is full. It's
   asked if it gets on the shortlist later, and there's no `met` row then.
 - A reply that's held up has already been sent, so it and its repeat arrive even if their sender leaves.
@@ -56,6 +58,6 @@
 - A search waits for every query to a peer on its shortlist, even for a page that has ceased to matter.
 - A repeated query may get two different replies. Only the first to arrive counts.
 - A reply that comes just at its query's deadline is late.
-- A query that times out evicts nobody. Only a stranger's query or reply starts a challenge, and a
-  bucket has one challenge at a time. Other strangers are turned away meanwhile.
+- A query that times out evicts nobody. Only a stranger's query or reply, or meeting it, starts a
+  challenge, and a bucket has one challenge at a time. Other strangers are turned away meanwhile.
 - `--timeout` is from 1 ms to an hour, and `--slow-delay` is at most an hour.

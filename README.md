@@ -104,16 +104,20 @@ first. Then come `at TIME PEER` lines, whose times never decrease. Each ends wit
 
 After `at 100ms 10 meets 8e`:
 
-- 8e becomes a contact of 10 if its bucket has room, and is the quietest there. A full bucket turns it
-  away, and pings nobody. Meeting isn't a sign of life, so a peer that's already a contact stays just
-  as it is, even if it's being pinged. A restart forgets whoever was met.
+- 8e becomes a contact of 10 if its bucket has room, and is the quietest there. Meeting isn't a sign of
+  life, so a peer that's already a contact stays just as it is, even if it's being pinged. A restart
+  forgets whoever was met.
+- If the bucket is full, 8e challenges its quietest contact, as a query from 8e would. The first ping
+  goes before any query that the meeting leads to. While that challenge runs, each search that 10 starts
+  has 8e as a candidate from the start, with no `met` row. But a bucket that already has a challenge
+  turns 8e away.
 - Each search that 10 is running, oldest first, takes 8e as a candidate, as if a reply had named it. If
   that puts it on the shortlist, the search prints a row with the event `8e met`, and asks it as soon as
   it can. A search that has already heard of 8e is unchanged, even if 8e has timed out in it.
 
 In every run, a stranger that wins a place in a bucket stands by the last packet that came from it,
 counting the one that began the challenge and any since. Packets at one instant count in the order
-they're handled.
+they're handled. If there was none, it's the quietest.
 
 A packet takes 10 ms. A ping waits for `--timeout`, plus 20 ms, plus the script's longest lag. At one
 instant, the script's lines go first, and then packets and timers, in the order they were sent or set.
@@ -191,8 +195,9 @@ numbers are those of the rules in NOTES.md. A *page* is one reply's worth of a p
 - **Restarts (8).** A restart forgets every contact, challenge and search. A reply or a timer that's
   left over from before it counts in no later search. Giving a peer that `returns` the contacts on its
   `peer` line is only tested.
-- **Meetings (10).** Being met never counts as replying to a query or a ping, and neither starts nor
-  ends a challenge. Meeting a peer that's already a contact leaves the buckets just as they are.
+- **Meetings (10).** Being met never counts as replying to a query or a ping, and never ends a
+  challenge. Meeting a peer that's already a contact leaves the buckets just as they are. Meeting a
+  stranger whose bucket is full starts a challenge unless one is running, and its ping goes first.
 - **Replies.** A node answers every query with a page of exactly its contacts in that page's range of
   distances, nearest first. So the pages repeat none, and skip none that it had throughout. A contact
   that it gains between two pages can be missed.

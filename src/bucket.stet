@@ -13,7 +13,8 @@ pub type Capacity = Int where it >= 1
 pub data Challenge {
   contact: Id,
   stranger: Id,
-  place: Int,  // How many of the other contacts are quieter than the stranger.
+  was_met: Bool,  // Whether a meeting began it, and not a packet.
+  place: Int,     // How many of the other contacts are quieter than the stranger.
   pings_sent: Int,
   deadline: Duration,
 }
@@ -23,9 +24,7 @@ pub type Bucket {
   pub readonly ping_timeout: Duration,
   pub readonly contacts: List<Id> = [],  // The one that has been quiet the longest is first.
   pub readonly challenge: Challenge? = none,
-
-  // The sender of each packet from this bucket's range, in the order they were handled.
-  senders: ProofOnly<List<Id>> = proof_only([]),
+  events: ProofOnly<List<Event>> = proof_only([]),
 }
   claim @contacts.size <= @capacity
   claim every i in 0..@contacts.size {
@@ -40,29 +39,35 @@ pub type Bucket {
   // Rule 11: the contacts are always quietest first.
   claim every i in 0..@contacts.size {
     every j in 0..i {
-      last_heard(@senders, @contacts[j]) <= last_heard(@senders, @contacts[i])
+      last_heard(@events, @contacts[j]) <= last_heard(@events, @contacts[i])
     }
   }
   claim if @challenge is some(open) {
     0 <= open.place < @contacts.size and every i in 1..@contacts.size {
       if i <= open.place {
-        last_heard(@senders, @contacts[i]) <= last_heard(@senders, open.stranger)
+        last_heard(@events, @contacts[i]) <= last_heard(@events, open.stranger)
       } else {
-        last_heard(@senders, open.stranger) <= last_heard(@senders, @contacts[i])
+        last_heard(@events, open.stranger) <= last_heard(@events, @contacts[i])
       }
     }
   }
 
   // While there's room, nobody has been turned away, so a stranger that's met has sent nothing.
   claim @contacts.size == @capacity
-    or every peer: Id { @contacts.has(peer) or last_heard(@senders, peer) == 0 }
+    or every peer: Id { @contacts.has(peer) or last_heard(@events, peer) == 0 }
 
-// The number of this peer's last packet, counting from 1, or 0 if there was none.
-spec fn last_heard(senders: [Id], peer: Id) -> Int {
-  claim 0 <= result <= senders.size
+// What the order of a bucket's contacts is judged by. A bucket lists these as they're handled.
+spec type Event = packet(from: Id) | challenge_on_meeting(stranger: Id)
 
-  last = senders.last() else return 0
-  if last == peer { senders.size } else { last_heard(senders[..senders.size - 1], peer) }
+// Where this peer's last packet is among the events, counting from 1, or 0 if there was none. A
+// stranger's packets don't count if they came before its challenge began.
+spec fn last_heard(events: [Event], peer: Id) -> Int {
+  claim 0 <= result <= events.size
+
+  last = events.last() else return 0
+  if last == :packet(peer) { return events.size }
+  if last == :challenge_on_meeting(peer) { return 0 }
+  last_heard(events[..events.size - 1], peer)
 }
 
 // What the node has to do or report when a ping has gone unanswered.
@@ -84,7 +89,7 @@ pub fn Bucket.hear(edit self, peer: Id) {
       and open == Challenge { ..before, place: open.place }
   }
 
-  @senders = proof_only(@senders + [peer])
+  @events = proof_only(@events + [:packet(peer)])
   if @challenge is some(open) and open.contact == peer { @challenge = none }
   if edit @challenge is some(open) {
     if peer == open.stranger { open.place = @contacts.size - 1 }
@@ -96,7 +101,7 @@ pub fn Bucket.hear(edit self, peer: Id) {
 }
 
 // Takes in a peer that nothing has been heard from, so it's the quietest. That's no sign of life:
-// it moves no contact, and neither starts nor ends a challenge.
+// it moves no contact, and ends no challenge.
 pub fn Bucket.meet(edit self, peer: Id) {
   claim @challenge == old @challenge
   claim @contacts
@@ -109,17 +114,20 @@ pub fn Bucket.meet(edit self, peer: Id) {
   if @contacts.size < @capacity and not @contacts.has(peer) { @contacts.insert(0, peer) }
 }
 
-// Starts a challenge for a stranger whose packet has just found no room, and returns the contact to
-// ping. A bucket has one challenge at a time, so a flood of strangers doesn't cause a flood of
-// pings.
-pub fn Bucket.challenge_for(edit self, stranger: Id, now: Duration) -> Id? {
+// Starts a challenge for a stranger that found no room, and returns the contact to ping. The
+// stranger has either just been met or just been heard from. A bucket has one challenge at a time,
+// so a flood of strangers doesn't cause a flood of pings.
+pub fn Bucket.challenge_for(edit self, stranger: Id, now: Duration, was_met: Bool = false) -> Id? {
   claim @contacts == old @contacts
-  claim if result is none { @challenge == old @challenge }
+  claim (result is none)
+    == (old @challenge is not none or @contacts.size < @capacity or @contacts.has(stranger))
+  claim if result is none { identical(self, old self) }
   claim if result is some(contact) {
     @challenge == Challenge {
       contact,
       stranger,
-      place: @contacts.size - 1,
+      was_met,
+      place: if was_met { 0 } else { @contacts.size - 1 },
       pings_sent: 1,
       deadline: now + @ping_timeout,
     }
@@ -127,15 +135,19 @@ pub fn Bucket.challenge_for(edit self, stranger: Id, now: Duration) -> Id? {
 
   if @challenge is not none or @contacts.size < @capacity or @contacts.has(stranger) { return none }
   contact = @contacts[0]
-  @senders = proof_only(@senders + [stranger])
+  place = if was_met { 0 } else { @contacts.size - 1 }
   @challenge = Challenge {
     contact,
     stranger,
-    place: @contacts.size - 1,
+    was_met,
+    place,
     pings_sent: 1,
     deadline: now + @ping_timeout,
   }
 
+  @events = proof_only(
+    @events + [if was_met { :challenge_on_meeting(stranger) } else { :packet(stranger) }]
+  )
   contact
 }
 
@@ -157,9 +169,8 @@ pub fn Bucket.expire(edit self, now: Duration) -> Verdict? {
     old @challenge is some(before)
       and now >= before.deadline
       and result == :ping_again(before.contact)
-      and open.contact == before.contact
+      and open == Challenge { ..before, pings_sent: open.pings_sent, deadline: now + @ping_timeout }
       and open.pings_sent == before.pings_sent + 1
-      and open.deadline == now + @ping_timeout
   }
 
   open = try @challenge

@@ -81,6 +81,16 @@ test "a peer that's met is the quietest, and so the first to be challenged" {
   expect bucket.challenge_for(9, 0s) == 3
 }
 
+test "a stranger that's met wins the quietest place, whatever it sent before its challenge" {
+  var bucket = Bucket(3, 1s)
+  bucket.hear(3)
+  for peer in [2, 1] { bucket.meet(u64(peer)) }
+  bucket.hear(9)
+  expect bucket.challenge_for(9, 0s, was_met: true) == 1
+  for second in 1..=3 { _ = bucket.expire(1s * second) }
+  expect bucket.contacts == [9, 2, 3]
+}
+
 test "a contact that's met stays where it is" {
   var bucket = Bucket(4, 1s)
   for peer in [1, 2, 3] { bucket.hear(u64(peer)) }

@@ -20,7 +20,7 @@ pub spec data History {
   owner: Id,
   target: Id,
   limits: Limits,
-  contacts: List<Id>,  // The owner's contacts when the search began.
+  contacts: List<Id>,  // The peers that the search began with.
   met: List<Id> = [],  // The peers that it first heard of when the owner met them.
   exchanges: List<Exchange> = [],
 }

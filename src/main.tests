@@ -412,6 +412,102 @@ test "a search starts from a peer that was met, while its challenge runs" with s
   with_tool(() => expect_replay("--bits 8 -k 1", text, output))
 }
 
+test "a lagging contact keeps its place, whoever is met" with scenarios {
+  text = """
+    peer 10 knows 80
+    peer 80
+    peer 8e
+    peer 8f
+    at 0ms 80 lags 5s
+    at 0ms 10 meets 8e
+    at 1s 10 meets 8f
+    at 1s 10 meets 80
+    at 10s 10 shows
+    at 10s 10 finds 8f
+    """
+  output = """
+    At 10000 ms 10 knows 80
+
+    Target 8f from 10 at 10000 ms
+          time  event         radius  shortlist
+          0 ms  started       0f      80
+        500 ms  80 timed out  -       none
+      Timed out: 80
+      Answer after 500 ms: nobody replied
+      Nearest peers that are still there, but weren't found: 8f
+
+    In all: 4 packets (2 slow, 0 repeated), 0 departures, 0 evictions
+
+    """
+  with_tool(() => expect_replay("--bits 8 -k 1", text, output))
+}
+
+test "a stranger that was only met wins the quietest place" with scenarios {
+  text = """
+    peer 10 knows 80 90
+    peer 80
+    peer 90
+    peer c0
+    at 0ms 80 leaves
+    at 0ms 10 meets c0
+    at 100ms 10 meets 80
+    at 2s 10 shows
+    """
+  output = """
+    At 1560 ms 10 evicted 80 for c0
+
+    At 2000 ms 10 knows c0 90
+
+    In all: 3 packets (0 slow, 0 repeated), 1 departure, 1 eviction
+
+    """
+  with_tool(() => expect_replay("--bits 8 -k 2", text, output))
+}
+
+test "a stranger that was met stands by a packet that it sent since" with scenarios {
+  text = """
+    peer 10 knows 80 90 a0
+    peer 80
+    peer 90
+    peer a0 knows 10
+    peer c0 knows 10
+    at 0ms 80 leaves
+    at 0ms 10 meets c0
+    at 100ms c0 finds 10
+    at 200ms c0 leaves
+    at 1s a0 finds 10
+    at 2s 10 shows
+    """
+  output = """
+    Target 10 from c0 at 100 ms
+          time  event         radius  shortlist
+          0 ms  started       00      10
+         20 ms  10 replied    90      10 90 80
+      Timed out: none
+      Abandoned after 100 ms
+
+    At 1560 ms 10 evicted 80 for c0
+
+    At 2000 ms 10 knows 90 c0 a0
+
+    Target 10 from a0 at 1000 ms
+          time  event         radius  shortlist
+          0 ms  started       00      10
+         20 ms  10 replied    90      10 90 80
+        520 ms  80 timed out  d0      10 90 c0
+       1020 ms  c0 timed out  80      10 90
+      Timed out: 80, c0
+      Answer after 1020 ms:
+        10 at distance 00
+        90 at distance 80
+      Nearest peers that are still there, but weren't found: none
+
+    In all: 14 packets (0 slow, 0 repeated), 2 departures, 1 eviction
+
+    """
+  with_tool(() => expect_replay("--bits 8 -k 3", text, output))
+}
+
 test "a stranded search carries on from a peer that's met" with scenarios {
   text = """
     peer 10 knows 80

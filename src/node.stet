@@ -139,7 +139,8 @@ pub fn Node.start_search(
   claim sets_valid_timers(result.1, @routes.owner)
   claim identical(@routes, old @routes) and @unanswered == old @unanswered
 
-  // The search has a number of its own, starts from every contact, and disturbs no other.
+  // The search has a number of its own, and disturbs no other. It starts from every contact, and
+  // every stranger that's challenging one because it was met.
   claim result.0 == old @next_search and @next_search > result.0
   claim serves(
     result.1,
@@ -148,7 +149,7 @@ pub fn Node.start_search(
       owner: @routes.owner,
       target,
       limits: Limits { width, parallel: @settings.parallel, timeout: @settings.query_timeout },
-      contacts: @routes.contacts(),
+      contacts: @routes.contacts() + @routes.met_strangers(),
     },
     now,
     @searches.get(result.0),
@@ -163,7 +164,8 @@ pub fn Node.start_search(
   limits = Limits { width, parallel: @settings.parallel, timeout: @settings.query_timeout }
 
   // Every contact is a candidate, so there are others to try if all the nearest ones have left.
-  @searches[id] = Search(@routes.owner, target, limits, @routes.contacts())
+  @searches[id] =
+    Search(@routes.owner, target, limits, @routes.contacts() + @routes.met_strangers())
   (id, advance(edit @searches, id, :started, now))
 }
 
@@ -174,13 +176,30 @@ pub fn Node.meet(edit self, peer: Id, now: Duration) -> List<Action> {
   claim if (old @routes).has_room_for(peer, @settings.bucket_size) { @routes.knows(peer) }
 
   // A peer that's met is never turned away by a bucket that isn't even pinging a contact.
-  claim peer == @routes.owner or @routes.knows(peer) or @routes.bucket_for(peer).challenge is not none
+  claim peer == @routes.owner
+    or @routes.knows(peer)
+    or @routes.bucket_for(peer).challenge is not none
+
+  // A stranger that finds its bucket full starts a challenge, unless one is running. The ping goes
+  // first.
+  claim if peer != @routes.owner
+      and not @routes.knows(peer)
+      and (old @routes).bucket_for(peer).challenge is none {
+    @routes.bucket_for(peer).challenge is some(open)
+      and open.stranger == peer
+      and open.was_met
+      and result.first() == :send(open.contact, :ping)
+  }
 
   // Rule 10: it's no sign of life, so it answers no ping, moves no contact and ends no challenge.
-  claim @unanswered == old @unanswered and pings_in(result, now).size == 0
-  claim if (old @routes).knows(peer) { identical(@routes, old @routes) }
+  claim @unanswered == old @unanswered + pings_in(result, now)
+  claim if (old @routes).knows(peer) {
+    identical(@routes, old @routes) and pings_in(result, now).size == 0
+  }
+
   claim every index, each in @routes.buckets {
     each.challenge == (old @routes).buckets[index].challenge
+      or ((old @routes).buckets[index].challenge is none and each.challenge?.stranger == peer)
   }
 
   // Every running search hears of it.
@@ -190,17 +209,17 @@ pub fn Node.meet(edit self, peer: Id, now: Duration) -> List<Action> {
   }
 
   @routes.meet(peer)
+  var actions = @challenge_for(peer, now, was_met: true)
 
   // Searches are numbered in order, but the map loses that order when one ends.
   oldest_first = @searches.keys().sorted()
-  var actions = List<Action>()
   for at, id in oldest_first {
     invariant every other in oldest_first[at..] {
       @searches.get(other) == (old @searches).get(other)
     }
 
     invariant every action in actions {
-      search_of(action) is some(other) and oldest_first[..at].has(other)
+      search_of(action) is not some(other) or oldest_first[..at].has(other)
     }
 
     invariant every other, before in old @searches {
@@ -334,11 +353,16 @@ pub fn Node.wake(edit self, timer: Timer, now: Duration) -> List<Action> {
   }
 }
 
-fn Node.challenge_for(edit self, stranger: Id, now: Duration) -> List<Action> {
+fn Node.challenge_for(
+  edit self,
+  stranger: Id,
+  now: Duration,
+  was_met: Bool = false,
+) -> List<Action> {
   claim every action in result { search_of(action) is none }
   claim @unanswered == old @unanswered + pings_in(result, now)
 
-  contact = @routes.challenge_for(stranger, now) else return []
+  contact = @routes.challenge_for(stranger, now, was_met) else return []
   ping(contact, now, @settings.ping_timeout, edit @unanswered)
 }
 

@@ -103,13 +103,42 @@ test "each running search takes a peer that's met, oldest first, and asks it if 
   expect node.routes.contacts() == [4, 8]
 }
 
-test "a search takes a peer that's met even if its bucket is full, and nobody is pinged" {
+test "a search takes a peer that's met even if its bucket is full, once the ping has gone" {
   var node = node_knowing([8])
   (id, _) = node.start_search(9, 1, 0s)
-  expect node.meet(9, 0s)
-    == [:notify(:progress(id, :met(9), [9])), :send(9, :find(id, 9, 0)), :wake(1s, :query(id, 9))]
+  expect node.meet(9, 0s) == [
+    :send(8, :ping),
+    :wake(5s, :ping(8)),
+    :notify(:progress(id, :met(9), [9])),
+    :send(9, :find(id, 9, 0)),
+    :wake(1s, :query(id, 9)),
+  ]
   expect node.routes.contacts() == [8]
-  expect node.receive(9, last_page(id, []), 5ms).has(:send(8, :ping))  // As for any stranger.
+  expect not node.receive(9, last_page(id, []), 5ms).has(:send(8, :ping))
+}
+
+fn Node.first_shortlist(edit self, now: Duration) -> List<Id> {
+  (_, actions) = @start_search(9, 9, now)
+  :notify(:progress(_, :started, shortlist)) = actions[0] else panic("the start comes first")
+  shortlist
+}
+
+test "searches start from a stranger that was met, for just as long as its challenge runs" {
+  var node = node_knowing([4, 8])
+  for peer in [5, 9, 10] { _ = node.meet(u64(peer), 0s) }
+  _ = node.receive(9, :find(0, 9, 0), 1s)
+  _ = node.wake(:ping(8), 5s)
+  expect node.first_shortlist(5s) == [9, 8, 5, 4]
+  expect node.routes.page(9, 0, 9).peers == [8, 4]
+  _ = node.receive(8, :pong, 6s)
+  expect node.first_shortlist(6s) == [8, 5, 4]
+}
+
+test "searches don't start from a stranger whose own query began its challenge, even if it's then met" {
+  var node = node_knowing([8])
+  _ = node.receive(9, :find(0, 9, 0), 0s)
+  expect node.meet(9, 1s).is_empty()
+  expect node.first_shortlist(1s) == [8]
 }
 
 test "a search takes a peer that's met even if it became a contact after the search began" {

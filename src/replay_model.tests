@@ -93,6 +93,12 @@ fn Model.follow(edit self, cue: Cue, contacts: [Id]) {
     :meets(other) => {
       edit meeting = @peers[cue.peer].node else panic("it's present")
       actions = meeting.meet(other, @now)
+
+      // What a stranger sent before its challenge began doesn't count toward its place.
+      if actions.any(action => action is :send(_, :ping)) {
+        @peers[cue.peer].heard.retain(each => each != other)
+      }
+
       @perform(cue.peer, actions, life)
     }
     :leaves => {

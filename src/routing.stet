@@ -32,6 +32,21 @@ pub fn Table.contacts(self) -> List<Id> {
   @buckets.flat_map(each => each.contacts)
 }
 
+// The strangers that were met, and whose challenges are still running.
+pub fn Table.met_strangers(self) -> List<Id> {
+  claim every peer: Id {
+    result.has(peer) == any each in @buckets {
+      each.challenge is some(open) and open.was_met and open.stranger == peer
+    }
+  }
+
+  @buckets.filter_map(each => if each.challenge is some(open) and open.was_met {
+    open.stranger
+  } else {
+    none
+  })
+}
+
 pub spec fn Table.knows(self, peer: Id) -> Bool {
   any each in @buckets { each.contacts.has(peer) }
 }
@@ -75,11 +90,11 @@ pub fn Table.meet(edit self, peer: Id) {
 }
 
 // Returns the contact to ping, if this stranger gets to challenge one.
-pub fn Table.challenge_for(edit self, stranger: Id, now: Duration) -> Id? {
+pub fn Table.challenge_for(edit self, stranger: Id, now: Duration, was_met: Bool = false) -> Id? {
   claim every contact: Id { @knows(contact) == (old self).knows(contact) }
 
   if stranger == @owner { return none }
-  @buckets[bucket_index(@owner, stranger)].challenge_for(stranger, now)
+  @buckets[bucket_index(@owner, stranger)].challenge_for(stranger, now, was_met)
 }
 
 // Moves on the challenge in this contact's bucket, if its latest ping is overdue.
