@@ -89,6 +89,21 @@ test "a peer that leaves abandons its challenges" {
   expect evictions_of("{challenge}at 1570ms 1 leaves\nat 1570ms 1 returns").is_empty()
 }
 
+// The timer of 1's abandoned challenge is due at the same instant as the others, and was set first.
+test "a challenge that's begun again after a restart runs on its own timers" {
+  expect evictions_of("""
+    {pair}peer 2 knows 8
+    peer 9
+    at 0ms 8 leaves
+    at 0ms 1 meets 9
+    at 0ms 1 leaves
+    at 0ms 1 returns
+    at 0ms 2 meets 9
+    at 0ms 1 meets 9
+    """)
+    == [:evicted(1560ms, 2, 8, 9), :evicted(1560ms, 1, 8, 9)]
+}
+
 // A busy script for a few peers. Its times are multiples of 10 ms, so that events often coincide.
 fn random_script(seed: Int, bucket_size: Positive, has_meetings: Bool) -> Script {
   var rng = random.new(seed), text = "", away = Set<Id>(), now = 0ms
