@@ -268,6 +268,23 @@ test "a peer whose contacts have all left finds any live peer that it has met" (
   expect reports.any(report => report is :answered(_, trace, _) and trace.answer == [peers[0]])
 }
 
+type Flurry = meets | finds | restarts
+
+// Every timer is due along with those from before a restart, which the plain model throws away.
+test "no timer outlives a restart, whatever peers do in one instant" (acts: List<(Bool, Flurry)>) {
+  var text = "peer 1 knows 8\npeer 2 knows 8\npeer 8\npeer 9\nat 0s 8 leaves\n"
+  for (is_first, act) in acts.first_items(20) {
+    at = if is_first { "at 0s 1" } else { "at 0s 2" }
+    text.add(match act {
+      :meets => "{at} meets 9\n"
+      :finds => "{at} finds 8\n"
+      :restarts => "{at} leaves\n{at} returns\n"
+    })
+  }
+
+  expect reports_of(text) == replay_model.run(script.parse(text, 8, 1), setup).reports
+}
+
 test "random scripts do put the rules to the test" {
   models = List.filled_by(300, seed => check_random_script(seed, Setup { ..setup, timeout: 40ms }))
   expect models.sum(model => model.tally.evictions) >= 10
