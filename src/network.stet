@@ -48,6 +48,8 @@ pub type Network {
   pub readonly nodes: Map<Id, Node> = Map(),  // A node that departs moves to `away`.
   away: Map<Id, Node> = Map(),
   faults: Map<Id, Faults> = Map(),
+  // How many events had been scheduled when each peer last departed.
+  left_at: Map<Id, Int> = Map(),
   queue: Heap<Scheduled> = Heap(),
   scheduled: Int = 0,
   rng: random.Rng,
@@ -70,10 +72,12 @@ pub fn Network.add(edit self, id: Id, contacts: [Id]) {
   @nodes[id] = added
 }
 
-// The peer leaves without a word to anyone. The packets that it has sent still arrive.
+// The peer leaves without a word to anyone. The packets that it has sent still arrive, but its
+// timers never fire, even if it returns.
 pub fn Network.depart(edit self, peer: Id) {
   @away[peer] = @nodes.swap_remove(peer) else panic("the peer is in the network")
   _ = @faults.swap_remove(peer)
+  @left_at[peer] = @scheduled
   @tally.departures += 1
 }
 
@@ -183,6 +187,7 @@ fn Network.handle(edit self, next: Scheduled) -> List<Notice> {
       @perform(next.peer, actions)
     }
     :timer(timer) => {
+      if @left_at.get(next.peer) is some(left) and next.order < left { return [] }
       actions = present.wake(timer, @now)
       @perform(next.peer, actions)
     }
