@@ -179,5 +179,29 @@ test "meeting the owner, or a peer that has been heard of, changes nothing" {
   expect search.candidates == before.candidates
 }
 
+// If each step went through the peers that have timed out, this would take many billions of
+// operations, and run past a test's limit.
+test "a search gets no slower as peers time out, wherever the live one is and however it hears of them" {
+  (live, width, is_met) = (each(u64(1), u64.max_value()), each(2, 20), each(false, true))
+  var search = start([live], width), timeouts = 0
+  while search.next_query(0s) is some(query) {
+    if query.peer == live {
+      first = max(query.start, 100)
+      departed = List.filled_by(10, at => first + u64(at))
+      if is_met {
+        for peer in departed { expect search.meet(peer) }
+      }
+
+      next: Distance? = if first < 200_090 { first + 10 } else { none }
+      expect search.receive(live, Page { start: query.start, peers: departed, next })
+    } else {
+      expect search.expire(query.peer, 1s)
+      timeouts += 1
+    }
+  }
+
+  expect search.answer() == [live] and timeouts == 200_000
+}
+
 expect start([]).answer() == List<Id>()
 expect start([99]).answer() == List<Id>()
