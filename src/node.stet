@@ -209,45 +209,22 @@ pub fn Node.meet(edit self, peer: Id, now: Duration) -> List<Action> {
   }
 
   @routes.meet(peer)
-  var actions = @challenge_for(peer, now, was_met: true)
-
-  // Searches are numbered in order, but the map loses that order when one ends.
-  oldest_first = @searches.keys().sorted()
-  for at, id in oldest_first {
-    invariant every other in oldest_first[at..] {
-      @searches.get(other) == (old @searches).get(other)
-    }
-
-    invariant every action in actions {
-      search_of(action) is not some(other) or oldest_first[..at].has(other)
-    }
-
-    invariant every other, before in old @searches {
-      if oldest_first[..at].has(other) {
-        serves(actions, other, before.history.after_meeting(peer), now, @searches.get(other))
-      }
-    }
-
-    next = meet_in(edit @searches, id, peer, now)
-    prove every other, before in old @searches {
-      if oldest_first[..at + 1].has(other) {
-        serves(actions + next, other, before.history.after_meeting(peer), now, @searches.get(other))
-      }
-    } by {
-      other_searches_dont_matter(
-        actions,
-        next,
-        other,
-        before.history.after_meeting(peer),
-        now,
-        @searches.get(other),
-      )
-    }
-
-    actions.append(next)
+  pinged = @challenge_for(peer, now, was_met: true)
+  told = meet_in_all(edit @searches, peer, now)
+  prove every id, before in old @searches {
+    serves(pinged + told, id, before.history.after_meeting(peer), now, @searches.get(id))
+  } by {
+    other_searches_dont_matter(
+      pinged,
+      told,
+      id,
+      before.history.after_meeting(peer),
+      now,
+      @searches.get(id),
+    )
   }
 
-  actions
+  pinged + told
 }
 
 pub fn Node.receive(edit self, from: Id, message: Message, now: Duration) -> List<Action> {
@@ -374,6 +351,60 @@ fn ping(
 ) -> List<Action> {
   unanswered = proof_only(unanswered + [Ping { contact, at: now }])
   [:send(contact, :ping), :wake(now + timeout, :ping(contact))]
+}
+
+// Tells every search of a peer that was met, oldest first.
+fn meet_in_all(edit searches: Map<SearchId, Search>, peer: Id, now: Duration) -> List<Action> {
+  proved require every _, running in searches { running.history.is_waiting() and running.is_busy() }
+  claim every _, running in searches { running.history.is_waiting() and running.is_busy() }
+  claim only_serves(result, old searches, searches)
+  claim every id, before in old searches {
+    serves(result, id, before.history.after_meeting(peer), now, searches.get(id))
+  }
+
+  claim every action in result { search_of(action) is not none }
+  claim pings_in(result, now).size == 0
+
+  // Searches are numbered in order, but the map loses that order when one ends.
+  oldest_first = searches.keys().sorted()
+  prove every i in 0..oldest_first.size {
+    every j in 0..i { oldest_first[j] != oldest_first[i] }
+  }
+
+  var actions = List<Action>()
+  for at, id in oldest_first {
+    invariant every other in oldest_first[at..] { searches.get(other) == (old searches).get(other) }
+
+    invariant every action in actions {
+      search_of(action) is some(other) and oldest_first[..at].has(other)
+    }
+
+    invariant every other, before in old searches {
+      if oldest_first[..at].has(other) {
+        serves(actions, other, before.history.after_meeting(peer), now, searches.get(other))
+      }
+    }
+
+    next = meet_in(edit searches, id, peer, now)
+    prove every other, before in old searches {
+      if oldest_first[..at + 1].has(other) {
+        serves(actions + next, other, before.history.after_meeting(peer), now, searches.get(other))
+      }
+    } by {
+      other_searches_dont_matter(
+        actions,
+        next,
+        other,
+        before.history.after_meeting(peer),
+        now,
+        searches.get(other),
+      )
+    }
+
+    actions.append(next)
+  }
+
+  actions
 }
 
 // Tells one search of a peer that was met.

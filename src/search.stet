@@ -2,7 +2,9 @@
 // tells it what has happened, and asks it what to do.
 //
 // The search remembers every candidate that it hears of, and not just the nearest few. So when one
-// times out, the next takes its place on the shortlist, and the search goes on.
+// times out, the next takes its place on the shortlist, and the search goes on. The one that timed
+// out is set aside, since in an outage there are thousands, and no later step should wade through
+// them.
 //
 // Peers that have left linger in other peers' tables, and can fill a reply that would otherwise
 // name live ones. So a reply is a page, and a peer is asked for its next one if that could still
@@ -31,9 +33,6 @@ pub data Candidate {
   next_page: Distance? = 0,  // This is none once it has named all of its contacts.
 }
 
-// A peer that has replied keeps its place, even if it's silent about a later page.
-fn Candidate.is_in_the_running(self) -> Bool { @has_replied or @status is not :timed_out }
-
 // Whether its next reply could settle its own place on the shortlist, or name a peer that belongs
 // there.
 fn Candidate.matters(self, target: Id, horizon: Distance) -> Bool {
@@ -48,39 +47,47 @@ pub type Search {
   pub readonly owner: Id,
   pub readonly target: Id,
   pub readonly limits: Limits,
+
+  // The peers that have replied, or still may in time. One that has replied keeps its place, even
+  // if a later page times out. The nearest come last, since they're the ones that come and go.
   pub readonly candidates: List<Candidate>,
+  pub readonly silent: Set<Id> = Set(),  // The peers that have timed out, and never replied.
+  in_flight: Int = 0,
   pub readonly history: ProofOnly<History>,
 }
-  claim is_nearest_first(@candidates, @target)
-  claim every each in @candidates { each.id != @owner }
+  claim is_farthest_first(@candidates, @target)
+  claim every each in @candidates { each.id != @owner and not @silent.has(each.id) }
+  claim every each in @candidates { each.has_replied or each.status is not :timed_out }
+  claim @in_flight == @candidates.count(each => each.status is :waiting(_))
   claim @history.owner == @owner and @history.target == @target and @history.limits == @limits
   claim @history.asks_sparingly()
   claim every each in @history.exchanges { @history.was_offered(each.peer, each.start) }
   claim every each in @candidates {
     each.next_page is not some(start) or @history.was_offered(each.id, start)
   }
-  claim queries_agree(@candidates, @history)
+  claim queries_agree(@candidates, @silent, @history)
   claim pages_agree(@candidates, @history)
-  claim peers_agree(@candidates, @history)
+  claim peers_agree(@candidates, @silent, @history)
 
-spec fn is_nearest_first(candidates: [Candidate], target: Id) -> Bool {
+spec fn is_farthest_first(candidates: [Candidate], target: Id) -> Bool {
   every i in 0..candidates.size {
-    every j in 0..i { (candidates[j].id ^ target) < (candidates[i].id ^ target) }
+    every j in 0..i { (candidates[j].id ^ target) > (candidates[i].id ^ target) }
   }
 }
 
 // Only `expire` may give up on a peer, or a search could end without waiting for it.
-pub spec fn no_new_timeouts(before: [Candidate], after: [Candidate]) -> Bool {
-  every each in after { each.status is not :timed_out or before.has(each) }
+pub spec fn Search.has_no_timeouts_since(self, before: Search) -> Bool {
+  (every peer in @silent { before.silent.has(peer) })
+    and every each in @candidates { each.status is not :timed_out or before.candidates.has(each) }
 }
 
-pub spec fn Search.has_candidate(self, peer: Id) -> Bool {
-  any each in @candidates { each.id == peer }
+pub spec fn Search.remembers(self, peer: Id) -> Bool {
+  @silent.has(peer) or any each in @candidates { each.id == peer }
 }
 
 // Whether this page was asked for and hasn't come yet.
 pub spec fn Search.awaits(self, peer: Id, start: Distance) -> Bool {
-  any each in @candidates {
+  (start == 0 and @silent.has(peer)) or any each in @candidates {
     each.id == peer and each.status is not :idle and each.next_page == start
   }
 }
@@ -89,18 +96,17 @@ pub spec fn Search.awaits(self, peer: Id, start: Distance) -> Bool {
 pub spec fn Search.is_busy(self) -> Bool {
   @history.exchanges.count(each => each.is_in_flight()) == @limits.parallel
     or every at, each in @candidates {
-      @history.has_asked(each.id)
-        or @candidates[..at].count(nearer => nearer.is_in_the_running()) >= @limits.width
+      @history.has_asked(each.id) or at < @candidates.size - @limits.width
     }
 }
 
 pub fn Search.new(owner: Id, target: Id, limits: Limits, contacts: [Id]) -> Search {
-  claim every contact in contacts { contact == owner or result.has_candidate(contact) }
-  claim no_new_timeouts([], result.candidates)
+  claim every contact in contacts { contact == owner or result.remembers(contact) }
+  claim result.silent.size == 0 and every each in result.candidates { each.status is :idle }
   claim result.history == History { owner, target, limits, contacts }
 
   var candidates = List<Candidate>()
-  consider(edit candidates, contacts, owner, target)
+  consider(edit candidates, contacts, Set(), owner, target)
   Search {
     owner,
     target,
@@ -110,17 +116,22 @@ pub fn Search.new(owner: Id, target: Id, limits: Limits, contacts: [Id]) -> Sear
   }
 }
 
-// Adds the peers that aren't candidates yet, other than the owner.
-fn consider(edit candidates: List<Candidate>, peers: [Id], owner: Id, target: Id) {
-  proved require is_nearest_first(candidates, target)
-  claim is_nearest_first(candidates, target)
-  claim every peer in peers { peer == owner or lists(candidates, peer) }
+// Adds the peers that aren't candidates yet, other than the owner and those that are silent.
+fn consider(edit candidates: List<Candidate>, peers: [Id], silent: Set<Id>, owner: Id, target: Id) {
+  proved require is_farthest_first(candidates, target)
+  claim is_farthest_first(candidates, target)
+  claim every peer in peers { peer == owner or silent.has(peer) or lists(candidates, peer) }
   claim every each in old candidates { candidates.has(each) }
+  claim every peer: Id {
+    if lists(old candidates, peer) { lists(candidates, peer) }
+  }
+
   claim every each in candidates {
     (old candidates).has(each)
       or (each == Candidate { id: each.id }
         and peers.has(each.id)
         and each.id != owner
+        and not silent.has(each.id)
         and not lists(old candidates, each.id))
   }
 
@@ -128,53 +139,42 @@ fn consider(edit candidates: List<Candidate>, peers: [Id], owner: Id, target: Id
     == (old candidates).count(each => each.status is :waiting(_))
 
   for peer in peers {
-    if peer == owner { continue }
-    at = candidates.partition_point(each => distance(each.id, target) < distance(peer, target))
+    if peer == owner or silent.has(peer) { continue }
+    at = place_of(peer, candidates, target)
     if at < candidates.size and candidates[at].id == peer { continue }
     candidates.insert(at, Candidate { id: peer })
   }
 }
 
-// How many candidates it takes, nearest first, to fill the shortlist.
-fn Search.reach(self) -> Size {
-  claim result <= @candidates.size
-  claim @candidates[..result].count(each => each.is_in_the_running()) <= @limits.width
-  claim result == @candidates.size
-    or @candidates[..result].count(each => each.is_in_the_running()) == @limits.width
-
-  var listed = 0
-  for at, each in @candidates {
-    if listed == @limits.width { return at }
-    if each.is_in_the_running() { listed += 1 }
-  }
-
-  @candidates.size
+// Where this peer is among the candidates, or else where it belongs.
+fn place_of(peer: Id, candidates: [Candidate], target: Id) -> Size {
+  candidates.partition_point(each => distance(each.id, target) > distance(peer, target))
 }
 
-// The nearest candidates that have replied, or still may in time.
+// The nearest candidates, nearest first.
 pub fn Search.shortlist(self) -> List<Id> {
-  claim result.size <= @limits.width
+  claim result.size == min(@limits.width, @candidates.size)
   claim every i in 0..result.size {
     every j in 0..i { (result[j] ^ @target) < (result[i] ^ @target) }
   }
 
-  claim every peer in result {
-    any each in @candidates[..@reach()] { each.id == peer and each.is_in_the_running() }
+  claim every at, peer in result { peer == @candidates[@candidates.size - 1 - at].id }
+  claim every each in @candidates[..@candidates.size - result.size] {
+    not @history.is_near(result, each.id ^ @target)
   }
 
-  claim every each in @candidates[..@reach()] { result.has(each.id) == each.is_in_the_running() }
-  claim every each in @candidates[@reach()..] { not @history.is_near(result, each.id ^ @target) }
-
-  @candidates[..@reach()].filter(each => each.is_in_the_running()).map(each => each.id)
+  List.filled_by(
+    min(@limits.width, @candidates.size),
+    at => @candidates[@candidates.size - 1 - at].id,
+  )
 }
 
 // How far from the target a new candidate can be, and still get on the shortlist.
 fn Search.horizon(self) -> Distance {
   claim every start: Distance { (start <= result) == @history.is_near(@shortlist(), start) }
 
-  listed = @shortlist()
-  if listed.size < @limits.width { return u64.max_value() }
-  distance(listed[listed.size - 1], @target)
+  last = @candidates.get(@candidates.size - @limits.width) else return u64.max_value()
+  distance(last.id, @target)
 }
 
 // Picks the nearest peer that needs asking, if there's room for another query.
@@ -183,8 +183,11 @@ pub fn Search.next_query(edit self, now: Duration) -> Query? {
   claim if result is none { @answer() is not none or @history.is_waiting() }
   claim if result is none { @is_busy() and identical(self, old self) }
 
-  claim every each in old @candidates { @has_candidate(each.id) }
-  claim no_new_timeouts(old @candidates, @candidates)
+  claim every other: Id {
+    if (old self).remembers(other) { @remembers(other) }
+  }
+
+  claim @has_no_timeouts_since(old self)
   claim if result is some(query) {
     any each in @candidates {
       each.id == query.peer and each.status == :waiting(now + @limits.timeout)
@@ -198,13 +201,16 @@ pub fn Search.next_query(edit self, now: Duration) -> Query? {
     ])
   }
 
-  if @candidates.count(each => each.status is :waiting(_)) >= @limits.parallel { return none }
+  if @in_flight >= @limits.parallel { return none }
   horizon = @horizon()
-  at = try @candidates.find_where(each => each.status is :idle and each.matters(@target, horizon))
+  at = try @candidates.find_last_where(
+    each => each.status is :idle and each.matters(@target, horizon)
+  )
   peer = @candidates[at].id
   start = @candidates[at].next_page else panic("it needs asking for a page")
   deadline = now + @limits.timeout
   @candidates[at].status = :waiting(deadline)
+  @in_flight += 1
   @history = proof_only(@history.after_queries([Exchange { peer, start, deadline }]))
   Query { peer, start }
 }
@@ -214,20 +220,46 @@ pub fn Search.receive(edit self, peer: Id, page: Page) -> Bool {
   claim @history == (old @history).after_reply(peer, page)
   claim if not result { identical(self, old self) }
   claim if result {
-    every contact in page.peers { contact == @owner or @has_candidate(contact) }
+    every contact in page.peers { contact == @owner or @remembers(contact) }
   }
 
   claim every each in old @candidates { each.id == peer or @candidates.has(each) }
-  claim every each in old @candidates { @has_candidate(each.id) }
-  claim no_new_timeouts(old @candidates, @candidates)
+  claim every other in old @silent { other == peer or @silent.has(other) }
+  claim every other: Id {
+    if (old self).remembers(other) { @remembers(other) }
+  }
+
+  claim @has_no_timeouts_since(old self)
   claim result == (old self).awaits(peer, page.start)
   claim not @awaits(peer, page.start)
 
+  spec before = @history
   @history = proof_only(@history.after_reply(peer, page))
-  at = @candidates.find_where(each => each.id == peer) else return false
-  if @candidates[at].status is :idle or @candidates[at].next_page != page.start { return false }
-  @candidates[at] = Candidate { id: peer, has_replied: true, status: :idle, next_page: page.next }
-  consider(edit @candidates, page.peers, @owner, @target)
+  replied = Candidate { id: peer, has_replied: true, status: :idle, next_page: page.next }
+  if page.start == 0 and @silent.swap_remove(peer) {
+    at = place_of(peer, @candidates, @target)
+    prove every each in @candidates { (each.id ^ @target) != (peer ^ @target) } by {
+      ids.no_ties(each.id, peer, @target)
+    }
+
+    prove every i in 0..at { (@candidates[i].id ^ @target) > (peer ^ @target) }
+    prove every i in at..@candidates.size { (@candidates[i].id ^ @target) < (peer ^ @target) }
+    @candidates.insert(at, replied)
+    prove is_farthest_first(@candidates, @target)
+    proof late_reply_settles(before, peer, page)
+    prove @candidates.count(each => each.status is :waiting(_)) == @in_flight
+    prove queries_agree(@candidates, @silent, @history)
+  } else {
+    at = @candidates.find_last_where(each => each.id == peer) else return false
+    if @candidates[at].status is :idle or @candidates[at].next_page != page.start { return false }
+    if @candidates[at].status is :waiting(_) { @in_flight -= 1 }
+    @candidates[at] = replied
+    prove queries_agree(@candidates, @silent, @history)
+  }
+
+  prove peers_agree(@candidates, @silent, before)
+  proof reply_adds_offers(before, peer, page)
+  consider(edit @candidates, page.peers, @silent, @owner, @target)
   true
 }
 
@@ -238,7 +270,7 @@ pub fn Search.meet(edit self, peer: Id) -> Bool {
   claim if not result { identical(self, old self) }
 
   known = @candidates.size
-  consider(edit @candidates, [peer], @owner, @target)
+  consider(edit @candidates, [peer], @silent, @owner, @target)
   @history = proof_only(@history.after_meeting(peer))
   @candidates.size > known
 }
@@ -246,16 +278,28 @@ pub fn Search.meet(edit self, peer: Id) -> Bool {
 // Stops waiting for this peer if its time is up, and returns whether it was.
 pub fn Search.expire(edit self, peer: Id, now: Duration) -> Bool {
   claim @history == (old @history).after_timer(peer, now)
-  claim every each in old @candidates { @has_candidate(each.id) }
+  claim every other: Id {
+    if (old self).remembers(other) { @remembers(other) }
+  }
+
   claim every each in old @candidates {
     @candidates.has(each) or (each.id == peer and each.status is :waiting(due) and now >= due)
   }
 
+  claim every other in old @silent { @silent.has(other) }
+
   @history = proof_only(@history.after_timer(peer, now))
-  at = @candidates.find_where(each => each.id == peer) else return false
+  at = @candidates.find_last_where(each => each.id == peer) else return false
   :waiting(deadline) = @candidates[at].status else return false
   if now < deadline { return false }
-  @candidates[at].status = :timed_out
+  @in_flight -= 1
+  if @candidates[at].has_replied {
+    @candidates[at].status = :timed_out
+  } else {
+    _ = @candidates.remove(at)
+    @silent.add(peer)
+  }
+
   true
 }
 
@@ -267,12 +311,10 @@ pub fn Search.answer(self) -> List<Id>? {
 
   claim if result is some(found) { found.size <= @limits.width }
 
-  // A candidate is only left out if it timed out without ever replying, or the answer is full of
-  // nearer peers.
+  // A candidate is only left out if the answer is full of nearer peers.
   claim if result is some(found) {
     every each in @candidates {
       found.has(each.id)
-        or (each.status is :timed_out and not each.has_replied)
         or (found.size == @limits.width
           and every peer in found { (peer ^ @target) < (each.id ^ @target) })
     }
@@ -296,7 +338,7 @@ pub fn Search.answer(self) -> List<Id>? {
   claim if result is some(found) { @history.has_waited_for(found) }
 
   horizon = @horizon()
-  is_open = @candidates[..@reach()].any(each => each.status is :waiting(_))
+  is_open = @candidates.last_items(@limits.width).any(each => each.status is :waiting(_))
     or @candidates.any(each => each.status is not :timed_out and each.matters(@target, horizon))
   if is_open { none } else { @shortlist() }
 }

@@ -29,9 +29,17 @@ spec fn lists(candidates: [Candidate], peer: Id) -> Bool {
   any each in candidates { each.id == peer }
 }
 
-// Each candidate's status is just what its queries and their outcomes have made it.
-spec fn queries_agree(candidates: [Candidate], history: History) -> Bool {
-  (every exchange in history.exchanges { lists(candidates, exchange.peer) })
+// Each candidate's status is just what its queries and their outcomes have made it. A silent peer
+// had just one query, which timed out.
+spec fn queries_agree(candidates: [Candidate], silent: Set<Id>, history: History) -> Bool {
+  (every exchange in history.exchanges {
+    if silent.has(exchange.peer) {
+      exchange.start == 0 and exchange.has_timed_out and exchange.reply is none
+    } else {
+      lists(candidates, exchange.peer)
+    }
+  })
+    and (every peer in silent { history.has_asked(peer) })
     and (every each in candidates {
       every exchange in history.exchanges {
         if exchange.peer == each.id { each.reflects(exchange) }
@@ -56,9 +64,54 @@ spec fn pages_agree(candidates: [Candidate], history: History) -> Bool {
   }
 }
 
-// The candidates are exactly the peers that the search has heard of, other than its owner.
-spec fn peers_agree(candidates: [Candidate], history: History) -> Bool {
+// Every peer that the search has heard of, other than its owner, is a candidate or silent. No other
+// is.
+spec fn peers_agree(candidates: [Candidate], silent: Set<Id>, history: History) -> Bool {
   every peer: Id {
-    lists(candidates, peer) == (history.has_heard_of(peer) and peer != history.owner)
+    (lists(candidates, peer) or silent.has(peer))
+      == (history.has_heard_of(peer) and peer != history.owner)
   }
+}
+
+// A silent peer had just one query, so its late reply answers that, and leaves the others as they
+// were.
+proof fn late_reply_settles(history: History, peer: Id, page: Page) {
+  require history.asks_sparingly(), history.has_asked(peer), page.start == 0
+  require every each in history.exchanges {
+    if each.peer == peer {
+      each.start == 0 and each.has_timed_out and each.reply is none
+    }
+  }
+
+  claim every each in history.after_reply(peer, page).exchanges {
+    if each.peer == peer {
+      each.start == 0 and each.reply == page
+    } else {
+      history.exchanges.has(each)
+    }
+  }
+
+  claim history.after_reply(peer, page).exchanges.count(each => each.is_in_flight())
+    == history.exchanges.count(each => each.is_in_flight())
+}
+
+// A reply that counts adds the peers that it names and the page that it offers, and takes nothing
+// away.
+proof fn reply_adds_offers(history: History, peer: Id, page: Page) {
+  require any each in history.exchanges {
+    each.peer == peer and each.start == page.start and each.reply is none
+  }
+
+  spec after = history.after_reply(peer, page)
+  claim every other: Id {
+    after.has_heard_of(other) == (history.has_heard_of(other) or page.peers.has(other))
+  }
+
+  claim every other: Id {
+    every start: Distance {
+      if history.was_offered(other, start) { after.was_offered(other, start) }
+    }
+  }
+
+  claim page.next is not some(start) or after.was_offered(peer, start)
 }
