@@ -51,6 +51,10 @@ pub type Network {
   // How many events had been scheduled when each peer last departed.
   left_at: Map<Id, Int> = Map(),
   queue: Heap<Scheduled> = Heap(),
+
+  // Every query has the same timeout, so their timers fall due in the order they're set. They'd be
+  // nearly all of the queue in an outage, and keeping them out of it saves sorting them.
+  query_timers: Deque<Scheduled> = Deque(),
   scheduled: Int = 0,
   rng: random.Rng,
 }
@@ -118,7 +122,7 @@ pub fn Network.search(edit self, searcher: Id, target: Id, width: Positive) -> T
       }
     }
 
-    next = @queue.pop(is_earlier) else panic("a running search always has a timer queued")
+    next = @take_next() else panic("a running search always has a timer queued")
     peer = next.peer
     notices = @handle(next)
   }
@@ -128,16 +132,27 @@ pub fn Network.run_for(edit self, time: Duration) {
   require time >= 0s
 
   end = @now + time
-  while @queue.peek() is some(first) and first.at <= end { _ = @run_next() }
+  while @next_due() is some(due) and due <= end { _ = @run_next() }
   @now = end
 }
 
 pub fn Network.run_until_quiet(edit self) {
-  while not @queue.is_empty() { _ = @run_next() }
+  while @next_due() is not none { _ = @run_next() }
 }
 
 // When the next event happens, if there's any left.
-pub fn Network.next_due(self) -> Duration? { @queue.peek()?.at }
+pub fn Network.next_due(self) -> Duration? {
+  if @is_query_timer_next() { @query_timers[0].at } else { @queue.peek()?.at }
+}
+
+fn Network.take_next(edit self) -> Scheduled? {
+  if @is_query_timer_next() { @query_timers.pop_front() } else { @queue.pop(is_earlier) }
+}
+
+fn Network.is_query_timer_next(self) -> Bool {
+  timer = @query_timers.first() else return false
+  @queue.peek() is not some(other) or is_earlier(timer, other)
+}
 
 // Moves the clock on, ahead of any event that's due at just that time.
 pub fn Network.skip_to(edit self, time: Duration) {
@@ -148,7 +163,7 @@ pub fn Network.skip_to(edit self, time: Duration) {
 
 // Runs one event, and returns whose it was and what that node has to report.
 pub fn Network.run_next(edit self) -> (Id, List<Notice>) {
-  next = @queue.pop(is_earlier) else panic("the queue isn't empty")
+  next = @take_next() else panic("an event is left")
   (next.peer, @handle(next))
 }
 
@@ -247,7 +262,13 @@ fn Network.repeat_after(edit self, sender: Id) -> Duration? {
 }
 
 fn Network.schedule(edit self, at: Duration, peer: Id, take event: Event) {
-  @queue.push(Scheduled { at, order: @scheduled, peer, event }, is_earlier)
+  next = Scheduled { at, order: @scheduled, peer, event }
+  if next.event is :timer(:query(_, _)) {
+    @query_timers.push_back(next)
+  } else {
+    @queue.push(next, is_earlier)
+  }
+
   @scheduled += 1
 }
 

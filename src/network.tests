@@ -219,6 +219,30 @@ test "running for a time handles just the events that are due" {
   expect network.now == 3s and network.nodes.keys().sorted() == [4, 8]
 }
 
+test "events of every kind happen in order of time, and then in the order they were scheduled" (
+  moves: List<(Bool, u8)>,
+) {
+  var network = chain(), last = (0s, -1)
+  for (is_search, delay) in moves.first_items(20) {
+    if is_search {
+      _ = network.start_search(8, u64(delay), 2)
+    } else {
+      network.depart_after(u64(delay) + 16, 10ms * Int(delay % 16))
+    }
+
+    if delay % 3 == 0 and network.next_due() is some(due) { network.skip_to(due) }
+  }
+
+  for _ in 0..network.scheduled {
+    due = network.next_due()
+    next = network.take_next() else panic("no event is lost")
+    expect next.at == due and last < (next.at, next.order)
+    last = (next.at, next.order)
+  }
+
+  expect network.next_due() is none
+}
+
 type Few = Int where 1 <= it <= 4
 
 // Peers with random contacts, most of which have left. Nobody joined, so a peer may be known to
@@ -283,7 +307,7 @@ fn Audit.contacts_of(self, peer: Id) -> List<Id> {
 }
 
 fn Audit.step(edit self) {
-  next = @world.queue.pop(is_earlier) else panic("the queue isn't empty")
+  next = @world.take_next() else panic("an event is left")
   if next.event is :packet(from, :found(id, page))
       and edit @running.get((next.peer, id)) is some(watched) {
     // Only the first reply to a query counts.
@@ -370,7 +394,7 @@ fn audit(plan: Plan, targets: [Id]) -> Audit {
     for searcher in audited.world.nodes.keys() { audited.start_search(searcher, target) }
   }
 
-  while not audited.world.queue.is_empty() { audited.step() }
+  while audited.world.next_due() is not none { audited.step() }
   expect audited.running.is_empty()  // Every search has ended.
   audited
 }
