@@ -1,6 +1,7 @@
 // Runs a script in the simulated network, and reports what happens as it happens.
 import random
 import ./ids { Id }
+import ./journal { Journal }
 import ./network { Conditions, Network, Step, Tally, Trace }
 import ./node { Notice, SearchId, Settings }
 import ./script { Cue, Script }
@@ -20,7 +21,7 @@ pub type Report =
   | evicted(at: Duration, peer: Id, contact: Id, stranger: Id)
   | buckets(at: Duration, peer: Id, contacts: List<List<Id>>)
 
-data Running { start: Start, steps: List<Step> = [] }
+data Running { start: Start, journal: Journal }
 
 type Replay {
   world: Network,
@@ -102,7 +103,7 @@ fn Replay.follow(edit self, cue: Cue, contacts: [Id]) -> List<Report> {
 fn Replay.start_search(edit self, searcher: Id, target: Id) -> List<Report> {
   (id, notices) = @world.start_search(searcher, target, @world.settings.bucket_size)
   start = Start { searcher, target, at: @world.now }
-  @running.get_or_insert(searcher, Map())[id] = Running { start }
+  @running.get_or_insert(searcher, Map())[id] = Running { start, journal: Journal(target) }
   @record(searcher, notices)
 }
 
@@ -112,7 +113,11 @@ fn Replay.depart(edit self, peer: Id) -> List<Report> {
 
   // A node numbers its searches in order, so this puts the oldest first.
   searches.keys().sorted().map(id => {
-    Report.abandoned(searches[id].start, searches[id].steps, @world.now - searches[id].start.at)
+    Report.abandoned(
+      searches[id].start,
+      searches[id].journal.steps(),
+      @world.now - searches[id].start.at,
+    )
   })
 }
 
@@ -128,12 +133,12 @@ fn Replay.record(edit self, peer: Id, take notices: List<Notice>) -> List<Report
     match take notice {
       :progress(id, cause, shortlist) => {
         edit searching = @running[peer][id]
-        searching.steps.push(Step { elapsed: now - searching.start.at, cause, shortlist })
+        searching.journal.add(Step { elapsed: now - searching.start.at, cause, shortlist })
       }
       :finished(id, answer) => {
-        Running { start, steps } = @running[peer].swap_remove(id) else panic("a search ends once")
+        Running { start, journal } = @running[peer].swap_remove(id) else panic("a search ends once")
         nearest = @world.true_nearest(peer, start.target)
-        reports.push(:answered(start, Trace { steps, answer }, nearest))
+        reports.push(:answered(start, Trace { steps: journal.steps(), answer }, nearest))
       }
       :evicted(contact, stranger) => reports.push(:evicted(now, peer, contact, stranger))
     }
