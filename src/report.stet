@@ -7,6 +7,8 @@ import ./scenario { Bits }
 // This is enough for most searches, so that their timelines line up with each other too.
 const min_time_width = 8
 
+const hex_digits = "0123456789abcdef"
+
 // Every identifier and distance is padded to the same width, so that they line up and sort as text.
 pub fn hex(id: Id, bits: Bits) -> Text { id.hex(bits.ceil_div(4)) }
 
@@ -120,7 +122,20 @@ pub fn totals(tally: Tally) -> Text {
   "In all: {packets} ({faults}), {departures}, {evictions}\n"
 }
 
-fn spaced(peers: [Id], bits: Bits) -> Text { peers.map(peer => hex(peer, bits)).join(" ") }
+// Shortlists are most of a large run's output, so this makes no Text for each peer.
+fn spaced(peers: [Id], bits: Bits) -> Text {
+  if peers.is_empty() { return "" }
+  digits = bits.ceil_div(4)
+  var text = List.filled(peers.size * (digits + 1) - 1, Ascii(' '))
+  for at, peer in peers {
+    last = at * (digits + 1) + digits - 1
+    for digit in 0..digits {
+      text[last - digit] = hex_digits[Int((peer >> (4 * digit)) & 15)]
+    }
+  }
+
+  Text.of(text)
+}
 
 fn or_none(list: Str) -> Text {
   if list.is_empty() { "none" } else { list }

@@ -54,6 +54,12 @@ test "a search with nobody to ask" {
 }
 
 expect hex(u64.max_value(), 64) == "ffffffffffffffff"
+
+test "a list has each peer as it's written alone" (bits: Bits, drawn: List<Id>) {
+  peers = drawn.map(peer => peer & scenario.largest_id(bits))
+  expect spaced(peers, bits) == peers.map(peer => hex(peer, bits)).join(" ")
+}
+
 expect accuracy([1, 4], [1, 2, 3], 4).ends_with("weren't found: 2 3\n")
 expect accuracy([1, 4], [1], 4).ends_with("weren't found: none\n")
 
