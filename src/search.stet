@@ -238,12 +238,7 @@ pub fn Search.receive(edit self, peer: Id, page: Page) -> Bool {
   replied = Candidate { id: peer, has_replied: true, status: :idle, next_page: page.next }
   if page.start == 0 and @silent.swap_remove(peer) {
     at = place_of(peer, @candidates, @target)
-    prove every each in @candidates { (each.id ^ @target) != (peer ^ @target) } by {
-      ids.no_ties(each.id, peer, @target)
-    }
-
-    prove every i in 0..at { (@candidates[i].id ^ @target) > (peer ^ @target) }
-    prove every i in at..@candidates.size { (@candidates[i].id ^ @target) < (peer ^ @target) }
+    proof place_is_strict(peer, @candidates, @target)
     @candidates.insert(at, replied)
     prove is_farthest_first(@candidates, @target)
     proof late_reply_settles(before, peer, page)

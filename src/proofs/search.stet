@@ -115,3 +115,16 @@ proof fn reply_adds_offers(history: History, peer: Id, page: Page) {
 
   claim page.next is not some(start) or after.was_offered(peer, start)
 }
+
+// A peer that isn't a candidate ties with none, so it has just one place among them.
+proof fn place_is_strict(peer: Id, candidates: List<Candidate>, target: Id) {
+  require is_farthest_first(candidates, target), not lists(candidates, peer)
+
+  spec at = place_of(peer, candidates, target)
+  claim every i in 0..at { (candidates[i].id ^ target) > (peer ^ target) }
+  claim every i in at..candidates.size { (candidates[i].id ^ target) < (peer ^ target) }
+
+  prove every each in candidates { (each.id ^ target) != (peer ^ target) } by {
+    ids.no_ties(each.id, peer, target)
+  }
+}
