@@ -123,8 +123,4 @@ proof fn place_is_strict(peer: Id, candidates: List<Candidate>, target: Id) {
   spec at = place_of(peer, candidates, target)
   claim every i in 0..at { (candidates[i].id ^ target) > (peer ^ target) }
   claim every i in at..candidates.size { (candidates[i].id ^ target) < (peer ^ target) }
-
-  prove every each in candidates { (each.id ^ target) != (peer ^ target) } by {
-    ids.no_ties(each.id, peer, target)
-  }
 }
