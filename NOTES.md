@@ -35,6 +35,7 @@
 
 ### With a script
 - A `#` starts a comment anywhere in a line, and a comment may hold any bytes but a CR or an LF.
+- A line with a stray CR still declares its peer, if the CR comes after the identifier.
 - `knows` needs at least one contact.
 - A contact counts as declared if any line begins with `peer` and its identifier. If that line is
   malformed or misplaced, it's the one that's blamed. An `at` line's peer, and any peer that it
@@ -52,9 +53,10 @@
 ### In every run
 - A peer whose next page times out is listed as timed out, with "(replied earlier)", and isn't asked
   again unless that page comes.
-- A search doesn't wait for a first reply from a peer that has dropped off the shortlist, which isn't
-  listed as timed out if the search ends first. If that peer has replied, it's still asked for its
-  next page, whenever that could change the shortlist.
+- A search can end without a first reply from a peer that has dropped off the shortlist, which then
+  isn't listed as timed out. But that query still counts toward `--parallel`, so it can hold up the next
+  one, and so the search. If that peer has replied, it's still asked for its next page, whenever that
+  could change the shortlist.
 - A search waits for every query to a peer on its shortlist, even for a page that has ceased to matter.
 - A repeated query may get two different replies. Only the first to arrive counts.
 - A reply that comes just at its query's deadline is late.

@@ -139,8 +139,15 @@ and the reason, on standard error. These are bad:
 - Meeting oneself.
 - `returns` for a peer that's present, or anything else for one that's away.
 
-A script with 5,000 peers and 5,000 searches takes about a second, or about 8 if nearly all of the
-peers have left.
+These were measured on one machine, for 5,000 searches among 5,000 random peers with full buckets. In
+the outage, all but 50 of the peers leave first.
+
+| Script | Time | Memory |
+|-|-|-|
+| No faults, with `-k 20` | 1.5 s | 60 MB |
+| An outage, with the default k | 3 s | 180 MB |
+| An outage, with `-k 20`, which prints 1 GB for 8.5 million packets | 20 to 25 s | 1 GB |
+| Every peer lagging 30 s, with `-k 20` | 13 s | 1.4 GB |
 
 ## Limits
 
@@ -152,6 +159,12 @@ peers have left.
   reply. The reply itself, and the peers that it names, count in no search.
 - Peers don't lie. They only leave, lag and repeat themselves, so a node believes what it's told.
 - A peer that has replied stays in the answer, even if it then leaves or its next page times out.
+- A running search doesn't learn of a peer just because that peer queries its node.
+- A query to a peer that has dropped off the shortlist still counts toward `--parallel`, so it can hold
+  a search up until it's answered or times out.
+- A departed contact stays until it's challenged, and can cost each later search a timeout.
+- Joining is slow for a large k: `--peers 5000 -k 100` takes 80 to 90 s.
+- Each running search needs memory for every peer that's met: 350 MB for 5,000 searches and 1,000 peers.
 - Identifiers have at most 64 bits.
 
 ## How it works
@@ -164,7 +177,7 @@ peers have left.
 | history, node_rules | The rules of a search and a node, as the claims state them. None of it runs. |
 | proofs/ | The reasoning behind the claims, and the proofs that every search ends and that none outlives a restart. |
 | network, joining, scenario | The simulator, how peers join it, and when its faults begin. |
-| script, replay | Reading a script, and running it in the simulator. |
+| script, replay, journal | Reading a script, running it in the simulator, and keeping each search's steps until it's printed. |
 | main, report | The command and its output. |
 
 ## What's proved
@@ -175,6 +188,9 @@ numbers are those of the rules in NOTES.md. A *page* is one reply's worth of a p
 
 - **Contacts.** A bucket never holds more than k contacts. While it has fewer, any peer that belongs
   in it becomes a contact as soon as the node hears from it or meets it.
+- **Quietest first (11).** A bucket's contacts are always in order of the last packet that it was told
+  of from each, after any that sent none. A stranger's packets count from the start of its challenge.
+  That the node tells the bucket of each packet is only tested.
 - **Evictions (1).** Unless it restarts, a node only loses a contact after sending it three pings, each
   of which had the full ping timeout, with no packet from that contact since the first. A node answers
   every ping.
@@ -184,7 +200,8 @@ numbers are those of the rules in NOTES.md. A *page* is one reply's worth of a p
 - **Not ending too soon (4).** When a search ends, each peer that it has heard of, and that's near
   enough to be in the answer, was asked and has replied or had its full time. So has each further
   page that any peer offered, if it could name such a peer. A search has heard of its node's
-  contacts when it began, of every peer met since, and of every peer in the replies that it counted.
+  contacts when it began, of any stranger that was then challenging because of a meeting, of every peer
+  met since, and of every peer in the replies that it counted.
 - **Ending (5).** Every search ends, as long as its node doesn't restart and its timers fire, however
   late. It only asks for the first page of a peer that it has heard of, or a page that a reply offered,
   and never twice.
@@ -218,7 +235,7 @@ round trip plus any lag in that script.
   Running out of memory isn't covered.
 - An answer isn't proved to be the nearest peers in the whole network, and it sometimes isn't: under
   faults, or in a script even without them. A peer that's off the shortlist and hasn't replied isn't
-  asked or waited for, though it may know of nearer ones.
+  asked, and the search can end without its reply, though it may know of nearer ones.
 - The claims about actions are on `start_search`, `meet`, `receive` and `wake`. Any other method that
   changes a node is proved to drop no contact and to leave every search alone, but the actions that a
   new one returned would need their own claims.
@@ -240,14 +257,17 @@ with a timer for pinging itself, which it never sets, or is asked for more than 
   contact is evicted that was present for one of its pings (1), and every peer that replied was there
   to be asked during that search (8). A peer that's met during a search is in its answer only if it
   replied (10), and is left out only if it timed out or the answer is full of nearer ones.
-- That a peer that's met is shown as the quietest contact, that searches take it oldest first, and that
-  one that has already heard of it does nothing.
+- That a peer that's met is shown as the quietest contact, even if it had to win its place, that
+  searches take it oldest first, and that one that has already heard of it does nothing.
+- That a peer whose contacts have all left finds a live one that it has met, before or after the pings
+  end, and that no timer outlives a restart.
+- That a search gets no slower as peers time out, and the time and output of an outage with `-k 20`.
 - That without a script, and with no faults, a search finds exactly the nearest peers in the whole
   network.
 - That however many peers left beforehand, a search misses no live contact of a peer that replied to
   it, unless its answer is full of nearer ones.
 - That a node challenges its quietest contact, and does evict a silent one.
-- That a search asks its nearest candidates first, and doesn't wait for those that have dropped off
-  its shortlist.
+- That a search asks its nearest candidates first, and can end without those that have dropped off its
+  shortlist.
 - The `progress` and `evicted` notices, joining, the command line and the printed text, including the
   peers that weren't found.

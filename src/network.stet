@@ -48,6 +48,7 @@ pub type Network {
   pub readonly nodes: Map<Id, Node> = Map(),  // A node that departs moves to `away`.
   away: Map<Id, Node> = Map(),
   faults: Map<Id, Faults> = Map(),
+
   // How many events had been scheduled when each peer last departed.
   left_at: Map<Id, Int> = Map(),
   queue: Heap<Scheduled> = Heap(),

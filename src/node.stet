@@ -23,7 +23,7 @@ pub type Message =
   | find(search: SearchId, target: Id, start: Distance)
   | found(search: SearchId, page: Page)
 
-// A timer is never canceled. One that's no longer needed does nothing when it fires.
+// A node never cancels a timer. One that's no longer needed does nothing when it fires.
 pub type Timer = query(search: SearchId, peer: Id) | ping(contact: Id)
 
 // What has just happened to a search.

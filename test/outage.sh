@@ -49,6 +49,6 @@ began=$(date +%s)
 printed=$("$PROGRAM" --script outage.txt -k 20 | cksum)
 seconds=$(($(date +%s) - began))
 
-# This is what the program printed before it was made faster.
+# The checksum is from a build whose searches kept every peer in one list, and took minutes.
 [ "$printed" = "3813100032 1095318953" ] || { echo "the output has changed: its cksum is $printed"; exit 1; }
 [ "$seconds" -lt 75 ] || { echo "expected it to take seconds, but it took $seconds"; exit 1; }
