@@ -1,12 +1,5 @@
 # Notes
 
-## Open questions
-- **Should a meeting help if the peer that's met is already challenging, because of its own packet?**
-  Here it doesn't, since a meeting didn't begin that challenge. Running searches take the peer, but one
-  that starts before the challenge ends won't know of it. With `--bits 8 -k 1`, the last search here
-  ends with "nobody replied": `peer 10 knows 80; peer 80; peer 8e knows 10; at 0ms 80 leaves;
-  at 0ms 8e finds 10; at 100ms 10 meets 8e; at 200ms 10 finds 8f`.
-
 ## Rules that must always hold
 1. A contact that still answers is never evicted to make room for a stranger. "Still answers" means
    that it answers one of three pings. In a script, one that's present for any of them is never
@@ -16,7 +9,8 @@
 4. A search ends only when its nearest candidates have all answered or timed out, and so has every
    page on offer that could name one.
 5. Every search ends, whoever leaves or is slow.
-6. A repeated packet never counts twice in a search.
+6. A repeated packet never counts twice in a search. If a repeated query gets two different replies,
+   only the first to arrive counts.
 7. A search asks several peers at once, but never more than it's allowed.
 8. Nothing that a peer asked or was waiting for before it left counts in a search that it starts after
    returning.
@@ -35,15 +29,12 @@
 
 ### With a script
 - A `#` starts a comment anywhere in a line, and a comment may hold any bytes but a CR or an LF.
-- A line with a stray CR still declares its peer, if the CR comes after the identifier.
 - `knows` needs at least one contact.
 - A contact counts as declared if any line begins with `peer` and its identifier. If that line is
-  malformed or misplaced, it's the one that's blamed. An `at` line's peer, and any peer that it
-  meets, have to be declared above it.
-- A contact that was met is like any other: later searches start from it, and replies name it. Replies
-  don't name a stranger that's still challenging.
-- A search keeps a peer that's met even if it's too far for the shortlist, or its bucket is full. It's
-  asked if it gets on the shortlist later, and there's no `met` row then.
+  malformed or misplaced, or has a stray CR after the identifier, it's the one that's blamed. An `at`
+  line's peer, and any peer that it meets, have to be declared above it.
+- A peer that's met, but is too far for a search's shortlist, is asked if it gets on the shortlist
+  later. There's no `met` row then.
 - A reply that's held up has already been sent, so it and its repeat arrive even if their sender leaves.
   A repeat is timed from the first copy's arrival, after any lag.
 - In the totals, a packet is slow or repeated if its sender had that fault when it was sent, even if
@@ -51,15 +42,12 @@
 - An option that can't go with `--script` is refused even if it's given its default value.
 
 ### In every run
+- A search waits for every query to a peer on its shortlist, even for a page that has ceased to matter.
+  Of a peer that's off the shortlist, it only asks and waits for a further page that could change the
+  shortlist. So it can end without that peer's first reply, and doesn't then list it as timed out.
+- A reply that comes just at its query's deadline is late.
 - A peer whose next page times out is listed as timed out, with "(replied earlier)", and isn't asked
   again unless that page comes.
-- A search can end without a first reply from a peer that has dropped off the shortlist, which then
-  isn't listed as timed out. But that query still counts toward `--parallel`, so it can hold up the next
-  one, and so the search. If that peer has replied, it's still asked for its next page, whenever that
-  could change the shortlist.
-- A search waits for every query to a peer on its shortlist, even for a page that has ceased to matter.
-- A repeated query may get two different replies. Only the first to arrive counts.
-- A reply that comes just at its query's deadline is late.
-- A query that times out evicts nobody. Only a stranger's query or reply, or meeting it, starts a
-  challenge, and a bucket has one challenge at a time. Other strangers are turned away meanwhile.
+- Only a stranger's query or reply, or meeting it, starts a challenge. A bucket has one challenge at a
+  time, and turns other strangers away meanwhile.
 - `--timeout` is from 1 ms to an hour, and `--slow-delay` is at most an hour.

@@ -155,6 +155,11 @@ the outage, all but 50 of the peers leave first.
   even if it comes back later.
 - A ping's repeat isn't a further ping, and gets no wait of its own. A contact that's only back for a
   repeat keeps its place just if its pong beats the third ping's deadline.
+- If a stranger's own packet began its challenge, meeting it doesn't make later searches start from it
+  while that challenge runs.
+- If a challenge ends and another begins in the same bucket, at the very instant that the first sent a
+  ping, the second takes over that ping's timer. Every ping still gets its full time, but events at one
+  instant, such as two evictions, can change places.
 - A reply from before a restart may make its sender a contact, or start a challenge, like any other
   reply. The reply itself, and the peers that it names, count in no search.
 - Peers don't lie. They only leave, lag and repeat themselves, so a node believes what it's told.
@@ -162,7 +167,8 @@ the outage, all but 50 of the peers leave first.
 - A running search doesn't learn of a peer just because that peer queries its node.
 - A query to a peer that has dropped off the shortlist still counts toward `--parallel`, so it can hold
   a search up until it's answered or times out.
-- A departed contact stays until it's challenged, and can cost each later search a timeout.
+- A query that times out evicts nobody. A departed contact stays until it's challenged, and can cost
+  each later search a timeout.
 - Joining is slow for a large k: `--peers 5000 -k 100` takes 80 to 90 s.
 - Each running search needs memory for every peer that's met: 350 MB for 5,000 searches and 1,000 peers.
 - Identifiers have at most 64 bits.
