@@ -50,6 +50,45 @@ test "peers are also listed if nobody named them, or one in the answer has left"
   })
 }
 
+test "a seeded run with every fault prints just what it always has" with scenarios {
+  output = """
+    Searching from 5a in a network of 40 peers
+
+    Target 8f
+          time  event         radius  shortlist
+          0 ms  started       5d      96 dc d2
+         59 ms  d2 replied    35      97 96 ba
+        110 ms  ba replied    19      9e 97 96
+        610 ms  9e timed out  22      97 96 ad
+      Timed out: 9e
+      Answer after 677 ms:
+        97 at distance 18
+        96 at distance 19
+        ad at distance 22
+      Nearest peers that are still there, but weren't found: none
+
+    Target 00
+          time  event         radius  shortlist
+          0 ms  started       3b      17 18 3b
+         86 ms  18 replied    18      0b 17 18
+        500 ms  17 timed out  1e      0b 18 1e
+        500 ms  3b timed out  1e      0b 18 1e
+      Timed out: 17, 3b
+      Answer after 551 ms:
+        0b at distance 0b
+        18 at distance 18
+        1e at distance 1e
+      Nearest peers that are still there, but weren't found: none
+
+    In all: 52 packets (11 slow, 21 repeated), 15 departures, 2 evictions
+
+    """
+  network = "--peers 40 --bits 8 -k 3 --departures 40 --slow 30 --repeats 30 --seed 7"
+  with_tool(() => {
+    expect run_command("{network} 8f 0") == CommandResult { exit_code: 0, stdout: output }
+  })
+}
+
 test "a seed repeats its run, and another seed doesn't" with scenarios {
   with_tool(() => {
     first = run_command("--peers 30 --seed 7 beef")
@@ -644,6 +683,179 @@ test "a meeting reaches every running search, with a row if it gets on the short
   with_tool(() => expect_replay("--bits 8 -k 1", text, output))
 }
 
+test "a peer is asked for its next page, and stays in the answer if that times out" with scenarios {
+  text = """
+    peer 10 knows 80
+    peer 80 knows 8e 8c 82
+    peer 8e
+    peer 8c
+    peer 82
+    at 0ms 8e leaves
+    at 0ms 8c leaves
+    at 0ms 10 finds 8f
+    at 1s 10 finds 8f
+    at 1100ms 80 leaves
+    """
+  output = """
+    Target 8f from 10 at 0 ms
+          time  event         radius  shortlist
+          0 ms  started       0f      80
+         20 ms  80 replied    03      8e 8c
+        520 ms  8e timed out  0f      8c 80
+        520 ms  8c timed out  0f      80
+        540 ms  80 replied    0f      82 80
+      Timed out: 8e, 8c
+      Answer after 560 ms:
+        82 at distance 0d
+        80 at distance 0f
+      Nearest peers that are still there, but weren't found: none
+
+    Target 8f from 10 at 1000 ms
+          time  event         radius  shortlist
+          0 ms  started       0f      82 80
+         20 ms  80 replied    03      8e 8c
+        520 ms  8e timed out  0d      8c 82
+        520 ms  8c timed out  0f      82 80
+       1020 ms  80 timed out  0f      82 80
+      Timed out: 8e, 8c, 80 (replied earlier)
+      Answer after 1020 ms:
+        82 at distance 0d
+        80 at distance 0f
+      Nearest peers that are still there, but weren't found: none
+
+    In all: 15 packets (0 slow, 0 repeated), 3 departures, 0 evictions
+
+    """
+  with_tool(() => expect_replay("--bits 8 -k 2", text, output))
+}
+
+test "meeting a stranger whose own query began its challenge doesn't help a search meanwhile"
+    with scenarios {
+  text = """
+    peer 10 knows 80
+    peer 80
+    peer 8e knows 10
+    at 0ms 80 leaves
+    at 0ms 8e finds 10
+    at 100ms 10 meets 8e
+    at 200ms 10 finds 8f
+    at 2s 10 finds 8f
+    """
+  output = """
+    Target 10 from 8e at 0 ms
+          time  event         radius  shortlist
+          0 ms  started       00      10
+      Timed out: none
+      Answer after 20 ms:
+        10 at distance 00
+      Nearest peers that are still there, but weren't found: none
+
+    Target 8f from 10 at 200 ms
+          time  event         radius  shortlist
+          0 ms  started       0f      80
+        500 ms  80 timed out  -       none
+      Timed out: 80
+      Answer after 500 ms: nobody replied
+      Nearest peers that are still there, but weren't found: 8e
+
+    At 1570 ms 10 evicted 80 for 8e
+
+    Target 8f from 10 at 2000 ms
+          time  event         radius  shortlist
+          0 ms  started       01      8e
+      Timed out: none
+      Answer after 20 ms:
+        8e at distance 01
+      Nearest peers that are still there, but weren't found: none
+
+    In all: 8 packets (0 slow, 0 repeated), 1 departure, 1 eviction
+
+    """
+  with_tool(() => expect_replay("--bits 8 -k 1", text, output))
+}
+
+test "a query to a peer that has dropped off the shortlist still counts toward --parallel"
+    with scenarios {
+  text = """
+    peer 10 knows 80
+    peer 80
+    peer 8e
+    at 0ms 80 leaves
+    at 0ms 10 finds 8f
+    at 1ms 10 meets 8e
+    """
+  output = """
+    Target 8f from 10 at 0 ms
+           time  event         radius  shortlist
+           0 ms  started       0f      80
+           1 ms  8e met        01      8e
+      120000 ms  80 timed out  01      8e
+      Timed out: 80
+      Answer after 120020 ms:
+        8e at distance 01
+      Nearest peers that are still there, but weren't found: none
+
+    At 360061 ms 10 evicted 80 for 8e
+
+    In all: 6 packets (0 slow, 0 repeated), 1 departure, 1 eviction
+
+    """
+  with_tool(() => expect_replay("--bits 8 -k 1 --parallel 1 --timeout 120000ms", text, output))
+}
+
+test "a challenge that's begun again after a restart doesn't take over the old timer"
+    with scenarios {
+  text = """
+    peer 10 knows 80
+    peer 20 knows 80
+    peer 80
+    peer 8e
+    at 0ms 80 leaves
+    at 0ms 10 meets 8e
+    at 0ms 10 leaves
+    at 0ms 10 returns
+    at 0ms 20 meets 8e
+    at 0ms 10 meets 8e
+    """
+  output = """
+    At 1560 ms 20 evicted 80 for 8e
+
+    At 1560 ms 10 evicted 80 for 8e
+
+    In all: 7 packets (0 slow, 0 repeated), 2 departures, 2 evictions
+
+    """
+  with_tool(() => expect_replay("--bits 8 -k 1", text, output))
+}
+
+test "a script's identifiers can use all 64 bits" with scenarios {
+  text = """
+    peer 0 knows ffffffffffffffff 1
+    peer ffffffffffffffff knows 8000000000000000
+    peer 8000000000000000
+    peer 1
+    at 0ms 0 finds 0x8000000000000001
+    at 1s 0 shows
+    """
+  output = """
+    Target 8000000000000001 from 0000000000000000 at 0 ms
+          time  event                       radius            shortlist
+          0 ms  started                     8000000000000000  ffffffffffffffff 0000000000000001
+         20 ms  ffffffffffffffff replied    7ffffffffffffffe  8000000000000000 ffffffffffffffff
+      Timed out: none
+      Answer after 40 ms:
+        8000000000000000 at distance 0000000000000001
+        ffffffffffffffff at distance 7ffffffffffffffe
+      Nearest peers that are still there, but weren't found: none
+
+    At 1000 ms 0000000000000000 knows 0000000000000001 | ffffffffffffffff 8000000000000000
+
+    In all: 6 packets (0 slow, 0 repeated), 0 departures, 0 evictions
+
+    """
+  with_tool(() => expect_replay("--bits 64 -k 2", text, output))
+}
+
 test "a peer can't meet itself or one that's undeclared, or anyone while it's away" with scenarios {
   with_tool(() => {
     for (lines, message) in [
@@ -698,6 +910,7 @@ test "a CR that isn't followed by LF makes its line bad, even in a comment" with
     for (text, number) in [
       ("# incident\rpeer 10\rat 0ms 10 shows\r", 1),
       ("peer 10\r\nat 0ms 10 shows # then\rat 1s 10 shows\r\n", 2),
+      ("peer 10 knows 80\npeer 80\r", 2),
     ] {
       expect replay_text("", text) == CommandResult {
         exit_code: 2,

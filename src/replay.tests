@@ -104,6 +104,26 @@ test "a challenge that's begun again after a restart runs on its own timers" {
     == [:evicted(1560ms, 2, 8, 9), :evicted(1560ms, 1, 8, 9)]
 }
 
+// This is a limit that README.md gives. At 10 ms, b's query challenges 8 in 2, and then c's does in
+// 1. If 1 has just met b, then 8's query ends that challenge first, and c's takes over its timer.
+test "a challenge takes over the timer of one that sent a ping and ended at that instant" {
+  text = """
+    peer 1 knows 8
+    peer 2 knows 8
+    peer 8 knows 1
+    peer b knows 2
+    peer c knows 1
+    at 0ms 8 finds 1
+    at 0ms 8 leaves
+    at 0ms b finds 2
+    at 0ms c finds 1
+
+    """
+  (in_1, in_2) = (Report.evicted(1570ms, 1, 8, 0xc), Report.evicted(1570ms, 2, 8, 0xb))
+  expect evictions_of(text) == [in_2, in_1]
+  expect evictions_of(text + "at 10ms 1 meets b") == [in_1, in_2]
+}
+
 // A busy script for a few peers. Its times are multiples of 10 ms, so that events often coincide.
 fn random_script(seed: Int, bucket_size: Positive, has_meetings: Bool) -> Script {
   var rng = random.new(seed), text = "", away = Set<Id>(), now = 0ms
