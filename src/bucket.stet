@@ -9,12 +9,15 @@ pub const pings_before_eviction = 3
 
 pub type Capacity = Int where it >= 1
 
+// What began a challenge: a packet from the stranger, or meeting it.
+pub type Origin = packet | meeting
+
 // Nothing has been heard from `contact` since the challenge began.
 pub data Challenge {
   contact: Id,
   stranger: Id,
-  was_met: Bool,  // Whether a meeting began it, and not a packet.
-  place: Int,     // How many of the other contacts are quieter than the stranger.
+  origin: Origin,
+  place: Int,  // How many of the other contacts are quieter than the stranger.
   pings_sent: Int,
   deadline: Duration,
 }
@@ -100,24 +103,9 @@ pub fn Bucket.hear(edit self, peer: Id) {
   if @contacts.size < @capacity { @contacts.push(peer) }
 }
 
-// Takes in a peer that nothing has been heard from, so it's the quietest. That's no sign of life:
-// it moves no contact, and ends no challenge.
-pub fn Bucket.meet(edit self, peer: Id) {
-  claim @challenge == old @challenge
-  claim @contacts
-    == if (old @contacts).has(peer) or (old @contacts).size == @capacity {
-      old @contacts
-    } else {
-      [peer] + old @contacts
-    }
-
-  if @contacts.size < @capacity and not @contacts.has(peer) { @contacts.insert(0, peer) }
-}
-
-// Starts a challenge for a stranger that found no room, and returns the contact to ping. The
-// stranger has either just been met or just been heard from. A bucket has one challenge at a time,
-// so a flood of strangers doesn't cause a flood of pings.
-pub fn Bucket.challenge_for(edit self, stranger: Id, now: Duration, was_met: Bool = false) -> Id? {
+// Starts a challenge for a stranger that has just been heard from and found no room, and returns
+// the contact to ping.
+pub fn Bucket.challenge_for_sender(edit self, stranger: Id, now: Duration) -> Id? {
   claim @contacts == old @contacts
   claim (result is none)
     == (old @challenge is not none or @contacts.size < @capacity or @contacts.has(stranger))
@@ -126,29 +114,69 @@ pub fn Bucket.challenge_for(edit self, stranger: Id, now: Duration, was_met: Boo
     @challenge == Challenge {
       contact,
       stranger,
-      was_met,
-      place: if was_met { 0 } else { @contacts.size - 1 },
+      origin: :packet,
+      place: @contacts.size - 1,
       pings_sent: 1,
       deadline: now + @ping_timeout,
     }
   }
 
+  open = try @new_challenge(stranger, :packet, @contacts.size - 1, now)
+  @challenge = open
+  @events = proof_only(@events + [:packet(stranger)])
+  open.contact
+}
+
+// Takes in a peer that nothing has been heard from, so it's the quietest. If there's no room, it
+// starts a challenge, and this returns the contact to ping. A meeting is no sign of life: it moves
+// no contact, and ends no challenge.
+pub fn Bucket.meet(edit self, peer: Id, now: Duration) -> Id? {
+  claim @contacts
+    == if (old @contacts).has(peer) or (old @contacts).size == @capacity {
+      old @contacts
+    } else {
+      [peer] + old @contacts
+    }
+
+  claim (result is none) == (old @challenge is not none or @contacts.has(peer))
+  claim if result is none { @challenge == old @challenge }
+  claim if result is none and @contacts == old @contacts { identical(self, old self) }
+  claim if result is some(contact) {
+    @challenge == Challenge {
+      contact,
+      stranger: peer,
+      origin: :meeting,
+      place: 0,
+      pings_sent: 1,
+      deadline: now + @ping_timeout,
+    }
+  }
+
+  if @contacts.size < @capacity and not @contacts.has(peer) { @contacts.insert(0, peer) }
+  open = try @new_challenge(peer, :meeting, 0, now)
+  @challenge = open
+  @events = proof_only(@events + [:challenge_on_meeting(peer)])
+  open.contact
+}
+
+// The challenge that this stranger may start now, if any. A bucket has one at a time, so a flood of
+// strangers doesn't cause a flood of pings.
+fn Bucket.new_challenge(
+  self,
+  stranger: Id,
+  origin: Origin,
+  place: Int,
+  now: Duration,
+) -> Challenge? {
   if @challenge is not none or @contacts.size < @capacity or @contacts.has(stranger) { return none }
-  contact = @contacts[0]
-  place = if was_met { 0 } else { @contacts.size - 1 }
-  @challenge = Challenge {
-    contact,
+  Challenge {
+    contact: @contacts[0],
     stranger,
-    was_met,
+    origin,
     place,
     pings_sent: 1,
     deadline: now + @ping_timeout,
   }
-
-  @events = proof_only(
-    @events + [if was_met { :challenge_on_meeting(stranger) } else { :packet(stranger) }]
-  )
-  contact
 }
 
 pub spec fn Bucket.has_ignored_every_ping(self, contact: Id, now: Duration) -> Bool {

@@ -3,7 +3,7 @@ fn challenged() -> Bucket {
   var bucket = Bucket(2, 1s)
   for peer in [1, 2, 9] { bucket.hear(u64(peer)) }
   expect bucket.contacts == [1, 2]
-  expect bucket.challenge_for(9, 0s) == 1
+  expect bucket.challenge_for_sender(9, 0s) == 1
   bucket
 }
 
@@ -56,7 +56,7 @@ test "a stranger that wins a place stands by its last packet, even among those o
   (heard, order) = cases[each(0..cases.size)]
   var bucket = Bucket(3, 1s)
   for peer in [1, 2, 3, 9] { bucket.hear(u64(peer)) }
-  expect bucket.challenge_for(9, 0s) == 1
+  expect bucket.challenge_for_sender(9, 0s) == 1
   for peer in heard { bucket.hear(peer) }
   for second in 1..=3 { _ = bucket.expire(1s * second) }
   expect bucket.contacts == order
@@ -65,28 +65,27 @@ test "a stranger that wins a place stands by its last packet, even among those o
 test "there's no challenge while there's room, for a contact, or during another" {
   var bucket = Bucket(2, 1s)
   bucket.hear(1)
-  expect bucket.challenge_for(9, 0s) is none
+  expect bucket.challenge_for_sender(9, 0s) is none
   bucket.hear(2)
-  expect bucket.challenge_for(2, 0s) is none
-  expect bucket.challenge_for(9, 0s) == 1
-  expect bucket.challenge_for(8, 0s) is none
+  expect bucket.challenge_for_sender(2, 0s) is none
+  expect bucket.challenge_for_sender(9, 0s) == 1
+  expect bucket.challenge_for_sender(8, 0s) is none
 }
 
 test "a peer that's met is the quietest, and so the first to be challenged" {
   var bucket = Bucket(3, 1s)
   bucket.hear(1)
-  bucket.meet(2)
-  bucket.meet(3)
+  expect bucket.meet(2, 0s) is none and bucket.meet(3, 0s) is none
   expect bucket.contacts == [3, 2, 1]
-  expect bucket.challenge_for(9, 0s) == 3
+  expect bucket.challenge_for_sender(9, 0s) == 3
 }
 
 test "a stranger that's met wins the quietest place, whatever it sent before its challenge" {
   var bucket = Bucket(3, 1s)
   bucket.hear(3)
-  for peer in [2, 1] { bucket.meet(u64(peer)) }
+  for peer in [2, 1] { expect bucket.meet(u64(peer), 0s) is none }
   bucket.hear(9)
-  expect bucket.challenge_for(9, 0s, was_met: true) == 1
+  expect bucket.meet(9, 0s) == 1
   for second in 1..=3 { _ = bucket.expire(1s * second) }
   expect bucket.contacts == [9, 2, 3]
 }
@@ -94,12 +93,12 @@ test "a stranger that's met wins the quietest place, whatever it sent before its
 test "a contact that's met stays where it is" {
   var bucket = Bucket(4, 1s)
   for peer in [1, 2, 3] { bucket.hear(u64(peer)) }
-  bucket.meet(each(1, 2, 3))
+  expect bucket.meet(each(1, 2, 3), 0s) is none
   expect bucket.contacts == [1, 2, 3]
 }
 
-test "a meeting changes nothing in a full bucket, and doesn't save the contact that was pinged" {
+test "a meeting changes nothing during a challenge, and doesn't save the contact that was pinged" {
   var bucket = challenged()
-  bucket.meet(each(1, 2, 8, 9))
+  expect bucket.meet(each(1, 2, 8, 9), 0s) is none
   expect bucket.contacts == challenged().contacts and bucket.challenge == challenged().challenge
 }

@@ -187,7 +187,7 @@ pub fn Node.meet(edit self, peer: Id, now: Duration) -> List<Action> {
       and (old @routes).bucket_for(peer).challenge is none {
     @routes.bucket_for(peer).challenge is some(open)
       and open.stranger == peer
-      and open.was_met
+      and open.origin is :meeting
       and result.first() == :send(open.contact, :ping)
   }
 
@@ -208,8 +208,7 @@ pub fn Node.meet(edit self, peer: Id, now: Duration) -> List<Action> {
     serves(result, id, before.history.after_meeting(peer), now, @searches.get(id))
   }
 
-  @routes.meet(peer)
-  pinged = @challenge_for(peer, now, was_met: true)
+  pinged = @offer_place(peer, now)
   told = meet_in_all(edit @searches, peer, now)
   prove every id, before in old @searches {
     serves(pinged + told, id, before.history.after_meeting(peer), now, @searches.get(id))
@@ -259,12 +258,12 @@ pub fn Node.receive(edit self, from: Id, message: Message, now: Duration) -> Lis
     :ping => [:send(from, :pong)]
     :pong => []
     :find(id, target, start) => {
-      var actions = @challenge_for(from, now)
+      var actions = @challenge_for_sender(from, now)
       actions.push(:send(from, :found(id, @routes.page(target, start, @settings.bucket_size))))
       actions
     }
     :found(id, page) => {
-      var actions = @challenge_for(from, now)
+      var actions = @challenge_for_sender(from, now)
       prove every other, before in @searches {
         serves(actions, other, before.history, now, before)
       } by {
@@ -330,16 +329,21 @@ pub fn Node.wake(edit self, timer: Timer, now: Duration) -> List<Action> {
   }
 }
 
-fn Node.challenge_for(
-  edit self,
-  stranger: Id,
-  now: Duration,
-  was_met: Bool = false,
-) -> List<Action> {
+// Pings a contact, if a stranger that has just been heard from gets to challenge one.
+fn Node.challenge_for_sender(edit self, stranger: Id, now: Duration) -> List<Action> {
   claim every action in result { search_of(action) is none }
   claim @unanswered == old @unanswered + pings_in(result, now)
 
-  contact = @routes.challenge_for(stranger, now, was_met) else return []
+  contact = @routes.challenge_for_sender(stranger, now) else return []
+  ping(contact, now, @settings.ping_timeout, edit @unanswered)
+}
+
+// Makes a contact of a peer that was met, or else pings the contact that it gets to challenge.
+fn Node.offer_place(edit self, peer: Id, now: Duration) -> List<Action> {
+  claim every action in result { search_of(action) is none }
+  claim @unanswered == old @unanswered + pings_in(result, now)
+
+  contact = @routes.meet(peer, now) else return []
   ping(contact, now, @settings.ping_timeout, edit @unanswered)
 }
 

@@ -36,11 +36,11 @@ pub fn Table.contacts(self) -> List<Id> {
 pub fn Table.met_strangers(self) -> List<Id> {
   claim every peer: Id {
     result.has(peer) == any each in @buckets {
-      each.challenge is some(open) and open.was_met and open.stranger == peer
+      each.challenge is some(open) and open.origin is :meeting and open.stranger == peer
     }
   }
 
-  @buckets.filter_map(each => if each.challenge is some(open) and open.was_met {
+  @buckets.filter_map(each => if each.challenge is some(open) and open.origin is :meeting {
     open.stranger
   } else {
     none
@@ -80,21 +80,27 @@ pub fn Table.hear(edit self, peer: Id) {
   if peer != @owner { @buckets[bucket_index(@owner, peer)].hear(peer) }
 }
 
-// Takes in a peer that nothing has been heard from, if it's a stranger and its bucket has room.
-pub fn Table.meet(edit self, peer: Id) {
+// Returns the contact to ping, if a stranger that has just been heard from gets to challenge one.
+pub fn Table.challenge_for_sender(edit self, stranger: Id, now: Duration) -> Id? {
+  claim every contact: Id { @knows(contact) == (old self).knows(contact) }
+
+  if stranger == @owner { return none }
+  @buckets[bucket_index(@owner, stranger)].challenge_for_sender(stranger, now)
+}
+
+// Offers its bucket a peer that nothing has been heard from. Returns the contact to ping, if
+// there's no room and that peer gets to challenge one.
+pub fn Table.meet(edit self, peer: Id, now: Duration) -> Id? {
   claim every contact: Id {
     if (old self).knows(contact) { @knows(contact) }
   }
 
-  if peer != @owner { @buckets[bucket_index(@owner, peer)].meet(peer) }
-}
+  claim if result is not none {
+    every contact: Id { @knows(contact) == (old self).knows(contact) }
+  }
 
-// Returns the contact to ping, if this stranger gets to challenge one.
-pub fn Table.challenge_for(edit self, stranger: Id, now: Duration, was_met: Bool = false) -> Id? {
-  claim every contact: Id { @knows(contact) == (old self).knows(contact) }
-
-  if stranger == @owner { return none }
-  @buckets[bucket_index(@owner, stranger)].challenge_for(stranger, now, was_met)
+  if peer == @owner { return none }
+  @buckets[bucket_index(@owner, peer)].meet(peer, now)
 }
 
 // Moves on the challenge in this contact's bucket, if its latest ping is overdue.

@@ -10,8 +10,8 @@ test "each range of distances fills up by itself, and the owner is never a conta
 
 test "a stranger challenges a contact in its own bucket" {
   var routes = table_of(0, 1, [8, 4])
-  expect routes.challenge_for(0, 0s) is none
-  expect routes.challenge_for(5, 0s) == 4
+  expect routes.challenge_for_sender(0, 0s) is none
+  expect routes.challenge_for_sender(5, 0s) == 4
   expect routes.expire(8, 1s) is none
   expect routes.expire(4, 1s) == :ping_again(4)
   expect routes.expire(4, 2s) == :ping_again(4)
@@ -21,7 +21,8 @@ test "a stranger challenges a contact in its own bucket" {
 
 test "a peer that's met is offered to its own bucket, unless it's the owner" {
   var routes = table_of(0, 2, [4, 8, 9])
-  for peer in [5, 10, 0, 1] { routes.meet(u64(peer)) }
+  for peer in [5, 0, 1] { expect routes.meet(u64(peer), 0s) is none }
+  expect routes.meet(10, 0s) == 8
   expect routes.contacts() == [1, 5, 4, 8, 9]
 }
 
