@@ -23,7 +23,8 @@ pub type Message =
   | find(search: SearchId, target: Id, start: Distance)
   | found(search: SearchId, page: Page)
 
-// A node never cancels a timer. One that's no longer needed does nothing when it fires.
+// A node never cancels a timer. A query's does nothing once that query is settled. A ping's moves
+// on whichever challenge in that contact's bucket is overdue, even one that began after it was set.
 pub type Timer = query(search: SearchId, peer: Id) | ping(contact: Id)
 
 // What has just happened to a search.
@@ -100,7 +101,9 @@ pub fn Node.restarted(self) -> Node {
   Node { ..Node(@routes.owner, @settings), next_search: @next_search }
 }
 
-// Gives a new node its first contact.
+// Gives a node a contact with no packet, as for each that it starts or restarts with. It counts as
+// a sign of life, unlike a meeting. It starts no challenge, so a stranger only gets in if there's
+// room.
 pub fn Node.introduce(edit self, peer: Id) {
   claim if (old @routes).has_room_for(peer, @settings.bucket_size) { @routes.knows(peer) }
   claim @unanswered == (old @unanswered).filter(each => each.contact != peer)
@@ -204,25 +207,12 @@ pub fn Node.meet(edit self, peer: Id, now: Duration) -> List<Action> {
 
   // Every running search hears of it.
   claim only_serves(result, old @searches, @searches)
-  claim every id, before in old @searches {
-    serves(result, id, before.history.after_meeting(peer), now, @searches.get(id))
+  claim every id, _ in old @searches {
+    serves_meeting(result, id, peer, now, old @searches, @searches)
   }
 
   pinged = @offer_place(peer, now)
   told = meet_in_all(edit @searches, peer, now)
-  prove every id, before in old @searches {
-    serves(pinged + told, id, before.history.after_meeting(peer), now, @searches.get(id))
-  } by {
-    other_searches_dont_matter(
-      pinged,
-      told,
-      id,
-      before.history.after_meeting(peer),
-      now,
-      @searches.get(id),
-    )
-  }
-
   pinged + told
 }
 
@@ -357,13 +347,18 @@ fn ping(
   [:send(contact, :ping), :wake(now + timeout, :ping(contact))]
 }
 
+// The helpers below take the map of searches, and not the node. A node's claims have to hold
+// whenever it's passed to a function, and a search that has just been told something breaks them
+// until `advance` has ended it or sent its queries. This way, the prover also sees that they leave
+// the rest of the node alone.
+
 // Tells every search of a peer that was met, oldest first.
 fn meet_in_all(edit searches: Map<SearchId, Search>, peer: Id, now: Duration) -> List<Action> {
   proved require every _, running in searches { running.history.is_waiting() and running.is_busy() }
   claim every _, running in searches { running.history.is_waiting() and running.is_busy() }
   claim only_serves(result, old searches, searches)
-  claim every id, before in old searches {
-    serves(result, id, before.history.after_meeting(peer), now, searches.get(id))
+  claim every id, _ in old searches {
+    serves_meeting(result, id, peer, now, old searches, searches)
   }
 
   claim every action in result { search_of(action) is not none }
@@ -371,41 +366,20 @@ fn meet_in_all(edit searches: Map<SearchId, Search>, peer: Id, now: Duration) ->
 
   // Searches are numbered in order, but the map loses that order when one ends.
   oldest_first = searches.keys().sorted()
-  prove every i in 0..oldest_first.size {
-    every j in 0..i { oldest_first[j] != oldest_first[i] }
-  }
+  prove oldest_first.all_distinct(id => id)
 
   var actions = List<Action>()
   for at, id in oldest_first {
-    invariant every other in oldest_first[at..] { searches.get(other) == (old searches).get(other) }
-
+    invariant every later in oldest_first[at..] { searches.get(later) == (old searches).get(later) }
     invariant every action in actions {
-      search_of(action) is some(other) and oldest_first[..at].has(other)
+      search_of(action) is some(told) and oldest_first[..at].has(told)
     }
 
-    invariant every other, before in old searches {
-      if oldest_first[..at].has(other) {
-        serves(actions, other, before.history.after_meeting(peer), now, searches.get(other))
-      }
+    invariant every told in oldest_first[..at] {
+      serves_meeting(actions, told, peer, now, old searches, searches)
     }
 
-    next = meet_in(edit searches, id, peer, now)
-    prove every other, before in old searches {
-      if oldest_first[..at + 1].has(other) {
-        serves(actions + next, other, before.history.after_meeting(peer), now, searches.get(other))
-      }
-    } by {
-      other_searches_dont_matter(
-        actions,
-        next,
-        other,
-        before.history.after_meeting(peer),
-        now,
-        searches.get(other),
-      )
-    }
-
-    actions.append(next)
+    actions.append(meet_in(edit searches, id, peer, now))
   }
 
   actions
@@ -419,8 +393,7 @@ fn meet_in(
   now: Duration,
 ) -> List<Action> {
   require searches.has(id)
-  claim (old searches).get(id) is some(before)
-    and serves(result, id, before.history.after_meeting(peer), now, searches.get(id))
+  claim serves_meeting(result, id, peer, now, old searches, searches)
 
   if searches[id].meet(peer) { advance(edit searches, id, :met(peer), now) } else { [] }
 }

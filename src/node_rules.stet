@@ -53,6 +53,20 @@ spec fn serves(
   }
 }
 
+// The same, for one of the searches that were running `before` a meeting, once it has heard of the
+// peer that was met.
+spec fn serves_meeting(
+  actions: [Action],
+  id: SearchId,
+  peer: Id,
+  now: Duration,
+  before: Map<SearchId, Search>,
+  after: Map<SearchId, Search>,
+) -> Bool {
+  before.get(id) is some(running)
+    and serves(actions, id, running.history.after_meeting(peer), now, after.get(id))
+}
+
 // Only a running search has actions, and none begins by itself.
 spec fn only_serves(
   actions: [Action],

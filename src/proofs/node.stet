@@ -6,7 +6,8 @@ proof fn leaves_alone(actions: [Action], id: SearchId, running: Search, now: Dur
   claim serves(actions, id, running.history, now, running)
 }
 
-// A search is still served if other searches' actions come before or after its own.
+// A search is still served if other actions come before or after its own. The prover tries this
+// wherever two lists of actions are joined, so the code that joins them needs no steps.
 proof fn other_searches_dont_matter(
   first: [Action],
   second: [Action],
@@ -15,6 +16,7 @@ proof fn other_searches_dont_matter(
   now: Duration,
   after: Search?,
 ) {
+  about serves(first + second, id, history, now, after)
   claim if serves(first, id, history, now, after)
       and (every action in second { search_of(action) != id }) {
     serves(first + second, id, history, now, after)
