@@ -2,8 +2,9 @@
 // simulated too, so the same seed always gives the same run.
 import random
 import sorted
+import ./event_queue { EventQueue, Scheduled }
 import ./ids { Id, distance }
-import ./node { Action, Cause, Message, Node, Notice, SearchId, Settings, Timer }
+import ./node { Action, Cause, Message, Node, Notice, SearchId, Settings }
 import ./search { Positive }
 
 pub type Percent = Int where 0 <= it <= 100
@@ -20,7 +21,7 @@ pub data Conditions {
 pub fn Conditions.slowest_round_trip(self) -> Duration { @max_latency * 2 + @slow_delay }
 
 // What one peer does to every packet that it sends, whatever the conditions. Zero is no fault.
-data Faults {
+data PeerFaults {
   lag: Duration = 0s,           // How long each reply and pong is held up.
   repeat_after: Duration = 0s,  // How much later each packet arrives again.
 } where lag >= 0s, repeat_after >= 0s
@@ -33,13 +34,6 @@ pub data Tally {
   evictions: Int = 0,
 }
 
-type Event = packet(from: Id, Message) | timer(Timer) | departure
-
-// `order` breaks ties, so that events at the same time happen in the order they were scheduled.
-data Scheduled { at: Duration, order: Int, peer: Id, event: Event }
-
-fn is_earlier(a: Scheduled, b: Scheduled) -> Bool { (a.at, a.order) < (b.at, b.order) }
-
 pub type Network {
   pub conditions: Conditions = Conditions {},
   pub tally: Tally = Tally {},
@@ -47,16 +41,8 @@ pub type Network {
   pub readonly now: Duration = 0s,
   pub readonly nodes: Map<Id, Node> = Map(),  // A node that departs moves to `away`.
   away: Map<Id, Node> = Map(),
-  faults: Map<Id, Faults> = Map(),
-
-  // How many events had been scheduled when each peer last departed.
-  left_at: Map<Id, Int> = Map(),
-  queue: Heap<Scheduled> = Heap(),
-
-  // Every query has the same timeout, so their timers fall due in the order they're set. They'd be
-  // nearly all of the queue in an outage, and keeping them out of it saves sorting them.
-  query_timers: Deque<Scheduled> = Deque(),
-  scheduled: Int = 0,
+  peer_faults: Map<Id, PeerFaults> = Map(),
+  pub readonly events: EventQueue = EventQueue(),
   rng: random.Rng,
 }
 
@@ -81,27 +67,27 @@ pub fn Network.add(edit self, id: Id, contacts: [Id]) {
 // timers never fire, even if it returns.
 pub fn Network.depart(edit self, peer: Id) {
   @away[peer] = @nodes.swap_remove(peer) else panic("the peer is in the network")
-  _ = @faults.swap_remove(peer)
-  @left_at[peer] = @scheduled
+  _ = @peer_faults.swap_remove(peer)
+  @events.cancel_timers(peer)
   @tally.departures += 1
 }
 
 pub fn Network.depart_after(edit self, peer: Id, delay: Duration) {
   require delay >= 0s
 
-  @schedule(@now + delay, peer, :departure)
+  @events.schedule(@now + delay, peer, :departure)
 }
 
 pub fn Network.set_lag(edit self, peer: Id, lag: Duration) {
   require @nodes.has(peer), lag >= 0s
 
-  @faults.get_or_insert(peer, Faults {}).lag = lag
+  @peer_faults.get_or_insert(peer, PeerFaults {}).lag = lag
 }
 
 pub fn Network.set_repeats(edit self, peer: Id, after: Duration) {
   require @nodes.has(peer), after >= 0s
 
-  @faults.get_or_insert(peer, Faults {}).repeat_after = after
+  @peer_faults.get_or_insert(peer, PeerFaults {}).repeat_after = after
 }
 
 // Runs the whole network until this search ends. Packets that are still on their way then stay
@@ -123,7 +109,7 @@ pub fn Network.search(edit self, searcher: Id, target: Id, width: Positive) -> T
       }
     }
 
-    next = @take_next() else panic("a running search always has a timer queued")
+    next = @events.take_next() else panic("a running search always has a timer queued")
     peer = next.peer
     notices = @handle(next)
   }
@@ -133,38 +119,24 @@ pub fn Network.run_for(edit self, time: Duration) {
   require time >= 0s
 
   end = @now + time
-  while @next_due() is some(due) and due <= end { _ = @run_next() }
+  while @events.next_due() is some(due) and due <= end { _ = @run_next() }
   @now = end
 }
 
 pub fn Network.run_until_quiet(edit self) {
-  while @next_due() is not none { _ = @run_next() }
-}
-
-// When the next event happens, if there's any left.
-pub fn Network.next_due(self) -> Duration? {
-  if @is_query_timer_next() { @query_timers[0].at } else { @queue.peek()?.at }
-}
-
-fn Network.take_next(edit self) -> Scheduled? {
-  if @is_query_timer_next() { @query_timers.pop_front() } else { @queue.pop(is_earlier) }
-}
-
-fn Network.is_query_timer_next(self) -> Bool {
-  timer = @query_timers.first() else return false
-  @queue.peek() is not some(other) or is_earlier(timer, other)
+  while @events.next_due() is not none { _ = @run_next() }
 }
 
 // Moves the clock on, ahead of any event that's due at just that time.
 pub fn Network.skip_to(edit self, time: Duration) {
-  require time >= @now, @next_due() is not some(due) or time <= due
+  require time >= @now, @events.next_due() is not some(due) or time <= due
 
   @now = time
 }
 
 // Runs one event, and returns whose it was and what that node has to report.
 pub fn Network.run_next(edit self) -> (Id, List<Notice>) {
-  next = @take_next() else panic("an event is left")
+  next = @events.take_next() else panic("an event is left")
   (next.peer, @handle(next))
 }
 
@@ -203,7 +175,7 @@ fn Network.handle(edit self, next: Scheduled) -> List<Notice> {
       @perform(next.peer, actions)
     }
     :timer(timer) => {
-      if @left_at.get(next.peer) is some(left) and next.order < left { return [] }
+      if @events.is_canceled(next) { return [] }
       actions = present.wake(timer, @now)
       @perform(next.peer, actions)
     }
@@ -219,7 +191,7 @@ fn Network.perform(edit self, peer: Id, take actions: List<Action>) -> List<Noti
   for action in take actions {
     match take action {
       :send(to, message) => @send(peer, to, message)
-      :wake(at, timer) => @schedule(at, peer, :timer(timer))
+      :wake(at, timer) => @events.schedule(at, peer, :timer(timer))
       :notify(notice) => {
         if notice is :evicted(_, _) { @tally.evictions += 1 }
         notices.push(notice)
@@ -240,15 +212,15 @@ fn Network.send(edit self, from: Id, to: Id, take message: Message) {
 
   if @repeat_after(from) is some(delay) {
     @tally.repeated += 1
-    @schedule(arrival + delay, to, :packet(from, message))
+    @events.schedule(arrival + delay, to, :packet(from, message))
   }
 
-  @schedule(arrival, to, :packet(from, message))
+  @events.schedule(arrival, to, :packet(from, message))
 }
 
 // How long this sender's next reply is held up, if it is.
 fn Network.hold_up(edit self, sender: Id) -> Duration? {
-  if @faults.get(sender) is some(own) and own.lag > 0s { return own.lag }
+  if @peer_faults.get(sender) is some(own) and own.lag > 0s { return own.lag }
   if @happens(@conditions.slow_percent) {
     between(edit @rng, 0s, @conditions.slow_delay)
   } else {
@@ -258,19 +230,8 @@ fn Network.hold_up(edit self, sender: Id) -> Duration? {
 
 // How much later this sender's next packet arrives again, if it does.
 fn Network.repeat_after(edit self, sender: Id) -> Duration? {
-  if @faults.get(sender) is some(own) and own.repeat_after > 0s { return own.repeat_after }
+  if @peer_faults.get(sender) is some(own) and own.repeat_after > 0s { return own.repeat_after }
   if @happens(@conditions.repeat_percent) { @latency() } else { none }
-}
-
-fn Network.schedule(edit self, at: Duration, peer: Id, take event: Event) {
-  next = Scheduled { at, order: @scheduled, peer, event }
-  if next.event is :timer(:query(_, _)) {
-    @query_timers.push_back(next)
-  } else {
-    @queue.push(next, is_earlier)
-  }
-
-  @scheduled += 1
 }
 
 fn Network.latency(edit self) -> Duration {

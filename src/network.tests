@@ -89,7 +89,7 @@ fn arrivals(conditions: Conditions, message: Message, seed: Int) -> List<Duratio
   var network = Network(chain().settings, random.new(seed))
   network.conditions = conditions
   network.send(8, 4, message)
-  network.queue.unordered().map(queued => queued.at).sorted()
+  event_queue.pending(network.events).map(queued => queued.at)
 }
 
 fn any_request() -> Message { each(Message.ping, Message.find(0, 1, 0)) }
@@ -113,7 +113,7 @@ test "every kind of packet is repeated" {
 // The same, if peer 8 sends it in the chain.
 fn Network.arrivals_from_8(edit self, message: Message) -> List<Duration> {
   @send(8, 4, message)
-  @queue.unordered().map(queued => queued.at).sorted()
+  event_queue.pending(@events).map(queued => queued.at)
 }
 
 test "a peer's lag holds up its replies, and its repeats follow each of its packets" {
@@ -230,17 +230,17 @@ test "events of every kind happen in order of time, and then in the order they w
       network.depart_after(u64(delay) + 16, 10ms * Int(delay % 16))
     }
 
-    if delay % 3 == 0 and network.next_due() is some(due) { network.skip_to(due) }
+    if delay % 3 == 0 and network.events.next_due() is some(due) { network.skip_to(due) }
   }
 
-  for _ in 0..network.scheduled {
-    due = network.next_due()
-    next = network.take_next() else panic("no event is lost")
+  for _ in 0..network.events.scheduled {
+    due = network.events.next_due()
+    next = network.events.take_next() else panic("no event is lost")
     expect next.at == due and last < (next.at, next.order)
     last = (next.at, next.order)
   }
 
-  expect network.next_due() is none
+  expect network.events.next_due() is none
 }
 
 type Few = Int where 1 <= it <= 4
@@ -307,7 +307,7 @@ fn Audit.contacts_of(self, peer: Id) -> List<Id> {
 }
 
 fn Audit.step(edit self) {
-  next = @world.take_next() else panic("an event is left")
+  next = @world.events.take_next() else panic("an event is left")
   if next.event is :packet(from, :found(id, page))
       and edit @running.get((next.peer, id)) is some(watched) {
     // Only the first reply to a query counts.
@@ -352,13 +352,11 @@ fn Audit.check(edit self, peer: Id, notices: [Notice]) {
 
 fn Audit.check_new_queries(edit self, searcher: Id) {
   var sent = Set<(SearchId, Id, u64)>()  // This counts a packet once if the network repeats it.
-  for queued in @world.queue.unordered() {
-    if queued.order >= @seen and queued.event is :packet(_, :find(id, _, start)) {
-      sent.add((id, queued.peer, start))
-    }
+  for queued in event_queue.pending(@world.events, first: @seen) {
+    if queued.event is :packet(_, :find(id, _, start)) { sent.add((id, queued.peer, start)) }
   }
 
-  @seen = @world.scheduled
+  @seen = @world.events.scheduled
   now = @world.now
   settings = @world.settings
   for (id, peer, start) in sent {
@@ -394,7 +392,7 @@ fn audit(plan: Plan, targets: [Id]) -> Audit {
     for searcher in audited.world.nodes.keys() { audited.start_search(searcher, target) }
   }
 
-  while audited.world.next_due() is not none { audited.step() }
+  while audited.world.events.next_due() is not none { audited.step() }
   expect audited.running.is_empty()  // Every search has ended.
   audited
 }

@@ -32,14 +32,14 @@ pub fn run<E>(given: Script, setup: Setup, report: fn(Report) fails E) -> Tally 
   var replay = Replay { world: network_for(given, setup) }
   for cue in given.cues {
     // At one instant, the script's lines go ahead of packets and timers.
-    while replay.world.next_due() is some(due) and due < cue.at {
+    while replay.world.events.next_due() is some(due) and due < cue.at {
       for each in replay.run_next() { report(each) }
     }
 
     for each in replay.follow(cue, given.peers[cue.peer]) { report(each) }
   }
 
-  while replay.world.next_due() is not none {
+  while replay.world.events.next_due() is not none {
     for each in replay.run_next() { report(each) }
   }
 

@@ -40,7 +40,7 @@ pub fn Scenario.true_nearest(self, target: Id) -> List<Id> {
 }
 
 pub fn prepare(plan: Plan) -> Scenario {
-  faults = Conditions {
+  conditions = Conditions {
     min_latency,
     max_latency,
     slow_percent: plan.slow_percent,
@@ -54,7 +54,7 @@ pub fn prepare(plan: Plan) -> Scenario {
     bucket_size: plan.bucket_size,
     parallel: plan.parallel,
     query_timeout: plan.timeout,
-    ping_timeout: max(plan.timeout, faults.slowest_round_trip()),
+    ping_timeout: max(plan.timeout, conditions.slowest_round_trip()),
   }
 
   var rng = random.stream(plan.seed, 0), world = Network(settings, random.stream(plan.seed, 1))
@@ -63,7 +63,7 @@ pub fn prepare(plan: Plan) -> Scenario {
     joining.join(edit world, peer, rng.choice(peers[..at]), plan.bits)
   }
 
-  world.conditions = faults
+  world.conditions = conditions
   world.tally = network.Tally {}
   for peer in rng.sample(peers[1..], (peers.size - 1) * plan.departure_percent / 100) {
     world.depart_after(peer, network.between(edit rng, 0s, departure_period))
