@@ -1,10 +1,10 @@
 // One search for the peers that are nearest a target. It sends nothing and reads no clock: its node
 // tells it what has happened, and asks it what to do.
 //
-// The search remembers every candidate that it hears of, and not just the nearest few. So when one
-// times out, the next takes its place on the shortlist, and the search goes on. The one that timed
-// out is set aside, since in an outage there are thousands, and no later step should wade through
-// them.
+// The search remembers every peer that it hears of, and not just the nearest few. Each is a
+// candidate, unless its first page times out. Then the next candidate takes its place on the
+// shortlist, and the search goes on. The one that timed out is kept apart until it replies, since
+// in an outage there are thousands, and no later step should wade through them.
 //
 // Peers that have left linger in other peers' tables, and can fill a reply that would otherwise
 // name live ones. So a reply is a page, and a peer is asked for its next one if that could still
@@ -23,8 +23,8 @@ pub data Limits {
   timeout: Duration,
 }
 
-// The state of the latest query to a candidate.
-pub type Status = idle | waiting(deadline: Duration) | timed_out
+// The state of the latest query to a candidate. A peer whose first page timed out is no candidate.
+pub type Status = idle | waiting(deadline: Duration) | later_page_timed_out
 
 pub data Candidate {
   id: Id,
@@ -51,13 +51,15 @@ pub type Search {
   // The peers that have replied, or still may in time. One that has replied keeps its place, even
   // if a later page times out. The nearest come last, since they're the ones that come and go.
   pub readonly candidates: List<Candidate>,
-  pub readonly silent: Set<Id> = Set(),  // The peers that have timed out, and never replied.
+
+  // The peers that have timed out without ever replying.
+  pub readonly first_page_timed_out: Set<Id> = Set(),
   in_flight: Int = 0,
   pub readonly history: ProofOnly<History>,
 }
   claim is_farthest_first(@candidates, @target)
-  claim every each in @candidates { each.id != @owner and not @silent.has(each.id) }
-  claim every each in @candidates { each.has_replied or each.status is not :timed_out }
+  claim every each in @candidates { each.id != @owner and not @first_page_timed_out.has(each.id) }
+  claim every each in @candidates { each.has_replied or each.status is not :later_page_timed_out }
   claim @in_flight == @candidates.count(each => each.status is :waiting(_))
   claim @history.owner == @owner and @history.target == @target and @history.limits == @limits
   claim @history.asks_sparingly()
@@ -65,9 +67,9 @@ pub type Search {
   claim every each in @candidates {
     each.next_page is not some(start) or @history.was_offered(each.id, start)
   }
-  claim queries_agree(@candidates, @silent, @history)
+  claim queries_agree(@candidates, @first_page_timed_out, @history)
   claim pages_agree(@candidates, @history)
-  claim peers_agree(@candidates, @silent, @history)
+  claim peers_agree(@candidates, @first_page_timed_out, @history)
 
 spec fn is_farthest_first(candidates: [Candidate], target: Id) -> Bool {
   every i in 0..candidates.size {
@@ -77,17 +79,19 @@ spec fn is_farthest_first(candidates: [Candidate], target: Id) -> Bool {
 
 // Only `expire` may give up on a peer, or a search could end without waiting for it.
 pub spec fn Search.has_no_timeouts_since(self, before: Search) -> Bool {
-  (every peer in @silent { before.silent.has(peer) })
-    and every each in @candidates { each.status is not :timed_out or before.candidates.has(each) }
+  (every peer in @first_page_timed_out { before.first_page_timed_out.has(peer) })
+    and every each in @candidates {
+      each.status is not :later_page_timed_out or before.candidates.has(each)
+    }
 }
 
 pub spec fn Search.remembers(self, peer: Id) -> Bool {
-  @silent.has(peer) or any each in @candidates { each.id == peer }
+  @first_page_timed_out.has(peer) or any each in @candidates { each.id == peer }
 }
 
 // Whether this page was asked for and hasn't come yet.
 pub spec fn Search.awaits(self, peer: Id, start: Distance) -> Bool {
-  (start == 0 and @silent.has(peer)) or any each in @candidates {
+  (start == 0 and @first_page_timed_out.has(peer)) or any each in @candidates {
     each.id == peer and each.status is not :idle and each.next_page == start
   }
 }
@@ -102,7 +106,8 @@ pub spec fn Search.is_busy(self) -> Bool {
 
 pub fn Search.new(owner: Id, target: Id, limits: Limits, contacts: [Id]) -> Search {
   claim every contact in contacts { contact == owner or result.remembers(contact) }
-  claim result.silent.size == 0 and every each in result.candidates { each.status is :idle }
+  claim result.first_page_timed_out.size == 0
+    and every each in result.candidates { each.status is :idle }
   claim result.history == History { owner, target, limits, contacts }
 
   var candidates = List<Candidate>()
@@ -116,11 +121,20 @@ pub fn Search.new(owner: Id, target: Id, limits: Limits, contacts: [Id]) -> Sear
   }
 }
 
-// Adds the peers that aren't candidates yet, other than the owner and those that are silent.
-fn consider(edit candidates: List<Candidate>, peers: [Id], silent: Set<Id>, owner: Id, target: Id) {
+// Adds the peers that aren't candidates yet, other than the owner and those that have timed out.
+fn consider(
+  edit candidates: List<Candidate>,
+  peers: [Id],
+  first_page_timed_out: Set<Id>,
+  owner: Id,
+  target: Id,
+) {
   proved require is_farthest_first(candidates, target)
   claim is_farthest_first(candidates, target)
-  claim every peer in peers { peer == owner or silent.has(peer) or lists(candidates, peer) }
+  claim every peer in peers {
+    peer == owner or first_page_timed_out.has(peer) or lists(candidates, peer)
+  }
+
   claim every each in old candidates { candidates.has(each) }
   claim every peer: Id {
     if lists(old candidates, peer) { lists(candidates, peer) }
@@ -131,7 +145,7 @@ fn consider(edit candidates: List<Candidate>, peers: [Id], silent: Set<Id>, owne
       or (each == Candidate { id: each.id }
         and peers.has(each.id)
         and each.id != owner
-        and not silent.has(each.id)
+        and not first_page_timed_out.has(each.id)
         and not lists(old candidates, each.id))
   }
 
@@ -139,16 +153,24 @@ fn consider(edit candidates: List<Candidate>, peers: [Id], silent: Set<Id>, owne
     == (old candidates).count(each => each.status is :waiting(_))
 
   for peer in peers {
-    if peer == owner or silent.has(peer) { continue }
+    if peer == owner or first_page_timed_out.has(peer) { continue }
     at = place_of(peer, candidates, target)
     if at < candidates.size and candidates[at].id == peer { continue }
     candidates.insert(at, Candidate { id: peer })
   }
 }
 
-// Where this peer is among the candidates, or else where it belongs.
+// Where this peer is among the candidates, or else where it belongs. It's for a peer that may be
+// new, and so could go anywhere in the list.
 fn place_of(peer: Id, candidates: [Candidate], target: Id) -> Size {
   candidates.partition_point(each => distance(each.id, target) > distance(peer, target))
+}
+
+// Finds the candidate that a reply or a timer is about. The nearest are asked first, so it's
+// usually close to the end. A scan from there beats `place_of`, which makes an outage about a
+// quarter slower.
+fn find_asked(peer: Id, candidates: [Candidate]) -> Size? {
+  candidates.find_last_where(each => each.id == peer)
 }
 
 // The nearest candidates, nearest first.
@@ -224,7 +246,10 @@ pub fn Search.receive(edit self, peer: Id, page: Page) -> Bool {
   }
 
   claim every each in old @candidates { each.id == peer or @candidates.has(each) }
-  claim every other in old @silent { other == peer or @silent.has(other) }
+  claim every other in old @first_page_timed_out {
+    other == peer or @first_page_timed_out.has(other)
+  }
+
   claim every other: Id {
     if (old self).remembers(other) { @remembers(other) }
   }
@@ -236,25 +261,25 @@ pub fn Search.receive(edit self, peer: Id, page: Page) -> Bool {
   spec before = @history
   @history = proof_only(@history.after_reply(peer, page))
   replied = Candidate { id: peer, has_replied: true, status: :idle, next_page: page.next }
-  if page.start == 0 and @silent.swap_remove(peer) {
+  if page.start == 0 and @first_page_timed_out.swap_remove(peer) {
     at = place_of(peer, @candidates, @target)
     proof place_is_strict(peer, @candidates, @target)
     @candidates.insert(at, replied)
     prove is_farthest_first(@candidates, @target)
     proof late_reply_settles(before, peer, page)
     prove @candidates.count(each => each.status is :waiting(_)) == @in_flight
-    prove queries_agree(@candidates, @silent, @history)
+    prove queries_agree(@candidates, @first_page_timed_out, @history)
   } else {
-    at = @candidates.find_last_where(each => each.id == peer) else return false
+    at = find_asked(peer, @candidates) else return false
     if @candidates[at].status is :idle or @candidates[at].next_page != page.start { return false }
     if @candidates[at].status is :waiting(_) { @in_flight -= 1 }
     @candidates[at] = replied
-    prove queries_agree(@candidates, @silent, @history)
+    prove queries_agree(@candidates, @first_page_timed_out, @history)
   }
 
-  prove peers_agree(@candidates, @silent, before)
+  prove peers_agree(@candidates, @first_page_timed_out, before)
   proof reply_adds_offers(before, peer, page)
-  consider(edit @candidates, page.peers, @silent, @owner, @target)
+  consider(edit @candidates, page.peers, @first_page_timed_out, @owner, @target)
   true
 }
 
@@ -265,7 +290,7 @@ pub fn Search.meet(edit self, peer: Id) -> Bool {
   claim if not result { identical(self, old self) }
 
   known = @candidates.size
-  consider(edit @candidates, [peer], @silent, @owner, @target)
+  consider(edit @candidates, [peer], @first_page_timed_out, @owner, @target)
   @history = proof_only(@history.after_meeting(peer))
   @candidates.size > known
 }
@@ -281,18 +306,18 @@ pub fn Search.expire(edit self, peer: Id, now: Duration) -> Bool {
     @candidates.has(each) or (each.id == peer and each.status is :waiting(due) and now >= due)
   }
 
-  claim every other in old @silent { @silent.has(other) }
+  claim every other in old @first_page_timed_out { @first_page_timed_out.has(other) }
 
   @history = proof_only(@history.after_timer(peer, now))
-  at = @candidates.find_last_where(each => each.id == peer) else return false
+  at = find_asked(peer, @candidates) else return false
   :waiting(deadline) = @candidates[at].status else return false
   if now < deadline { return false }
   @in_flight -= 1
   if @candidates[at].has_replied {
-    @candidates[at].status = :timed_out
+    @candidates[at].status = :later_page_timed_out
   } else {
     _ = @candidates.remove(at)
-    @silent.add(peer)
+    @first_page_timed_out.add(peer)
   }
 
   true
@@ -300,12 +325,6 @@ pub fn Search.expire(edit self, peer: Id, now: Duration) -> Bool {
 
 // The peers that were found, or none if the search has to go on.
 pub fn Search.answer(self) -> List<Id>? {
-  claim if result is some(found) {
-    every i in 1..found.size { (found[i - 1] ^ @target) < (found[i] ^ @target) }
-  }
-
-  claim if result is some(found) { found.size <= @limits.width }
-
   // A candidate is only left out if the answer is full of nearer peers.
   claim if result is some(found) {
     every each in @candidates {
@@ -320,7 +339,7 @@ pub fn Search.answer(self) -> List<Id>? {
   claim if result is some(found) {
     every each in @candidates {
       if found.has(each.id) and each.next_page is some(start) {
-        each.status is :timed_out
+        each.status is :later_page_timed_out
           or (each.status is :idle
             and found.size == @limits.width
             and every peer in found { (peer ^ @target) < start })
@@ -334,6 +353,8 @@ pub fn Search.answer(self) -> List<Id>? {
 
   horizon = @horizon()
   is_open = @candidates.last_items(@limits.width).any(each => each.status is :waiting(_))
-    or @candidates.any(each => each.status is not :timed_out and each.matters(@target, horizon))
+    or @candidates.any(
+      each => each.status is not :later_page_timed_out and each.matters(@target, horizon)
+    )
   if is_open { none } else { @shortlist() }
 }

@@ -176,7 +176,8 @@ test "meeting the owner, or a peer that has been heard of, changes nothing" {
   expect search.ask_all(1s) == [30]
   before = search
   expect not search.meet(each(10, 20, 30, 40, 99))
-  expect search.candidates == before.candidates and search.silent == before.silent
+  expect search.candidates == before.candidates
+    and search.first_page_timed_out == before.first_page_timed_out
 }
 
 // If each step went through the peers that have timed out, this would take many billions of

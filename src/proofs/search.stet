@@ -8,7 +8,7 @@ spec fn Candidate.reflects(self, exchange: Exchange) -> Bool {
   } else {
     @next_page == exchange.start
       and if exchange.has_timed_out {
-        @status is :timed_out
+        @status is :later_page_timed_out
       } else {
         @status == :waiting(exchange.deadline)
       }
@@ -29,17 +29,21 @@ spec fn lists(candidates: [Candidate], peer: Id) -> Bool {
   any each in candidates { each.id == peer }
 }
 
-// Each candidate's status is just what its queries and their outcomes have made it. A silent peer
-// had just one query, which timed out.
-spec fn queries_agree(candidates: [Candidate], silent: Set<Id>, history: History) -> Bool {
+// Each candidate's status is just what its queries and their outcomes have made it. A peer whose
+// first page timed out had just that one query.
+spec fn queries_agree(
+  candidates: [Candidate],
+  first_page_timed_out: Set<Id>,
+  history: History,
+) -> Bool {
   (every exchange in history.exchanges {
-    if silent.has(exchange.peer) {
+    if first_page_timed_out.has(exchange.peer) {
       exchange.start == 0 and exchange.has_timed_out and exchange.reply is none
     } else {
       lists(candidates, exchange.peer)
     }
   })
-    and (every peer in silent { history.has_asked(peer) })
+    and (every peer in first_page_timed_out { history.has_asked(peer) })
     and (every each in candidates {
       every exchange in history.exchanges {
         if exchange.peer == each.id { each.reflects(exchange) }
@@ -64,17 +68,21 @@ spec fn pages_agree(candidates: [Candidate], history: History) -> Bool {
   }
 }
 
-// Every peer that the search has heard of, other than its owner, is a candidate or silent. No other
-// is.
-spec fn peers_agree(candidates: [Candidate], silent: Set<Id>, history: History) -> Bool {
+// Every peer that the search has heard of, other than its owner, is a candidate or has timed out
+// on its first page. No other is.
+spec fn peers_agree(
+  candidates: [Candidate],
+  first_page_timed_out: Set<Id>,
+  history: History,
+) -> Bool {
   every peer: Id {
-    (lists(candidates, peer) or silent.has(peer))
+    (lists(candidates, peer) or first_page_timed_out.has(peer))
       == (history.has_heard_of(peer) and peer != history.owner)
   }
 }
 
-// A silent peer had just one query, so its late reply answers that, and leaves the others as they
-// were.
+// A peer whose first page timed out had just that one query, so its late reply answers it, and
+// leaves the others as they were.
 proof fn late_reply_settles(history: History, peer: Id, page: Page) {
   require history.asks_sparingly(), history.has_asked(peer), page.start == 0
   require every each in history.exchanges {
