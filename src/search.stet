@@ -33,6 +33,10 @@ pub data Candidate {
   next_page: Distance? = 0,  // This is none once it has named all of its contacts.
 }
 
+fn Candidate.replied(id: Id, page: Page) -> Candidate {
+  Candidate { id, has_replied: true, status: :idle, next_page: page.next }
+}
+
 // Whether its next reply could settle its own place on the shortlist, or name a peer that belongs
 // there.
 fn Candidate.matters(self, target: Id, horizon: Distance) -> Bool {
@@ -258,29 +262,39 @@ pub fn Search.receive(edit self, peer: Id, page: Page) -> Bool {
   claim result == (old self).awaits(peer, page.start)
   claim not @awaits(peer, page.start)
 
-  spec before = @history
-  @history = proof_only(@history.after_reply(peer, page))
-  replied = Candidate { id: peer, has_replied: true, status: :idle, next_page: page.next }
-  if page.start == 0 and @first_page_timed_out.swap_remove(peer) {
-    at = place_of(peer, @candidates, @target)
-    proof place_is_strict(peer, @candidates, @target)
-    @candidates.insert(at, replied)
-    prove is_farthest_first(@candidates, @target)
-    proof late_reply_settles(before, peer, page)
-    prove @candidates.count(each => each.status is :waiting(_)) == @in_flight
-    prove queries_agree(@candidates, @first_page_timed_out, @history)
-  } else {
-    at = find_asked(peer, @candidates) else return false
-    if @candidates[at].status is :idle or @candidates[at].next_page != page.start { return false }
-    if @candidates[at].status is :waiting(_) { @in_flight -= 1 }
-    @candidates[at] = replied
-    prove queries_agree(@candidates, @first_page_timed_out, @history)
+  if page.start == 0 and @first_page_timed_out.has(peer) {
+    @receive_late_first_page(peer, page)
+    return true
   }
 
-  prove peers_agree(@candidates, @first_page_timed_out, before)
-  proof reply_adds_offers(before, peer, page)
-  consider(edit @candidates, page.peers, @first_page_timed_out, @owner, @target)
+  at = find_asked(peer, @candidates) else return false
+  if @candidates[at].status is :idle or @candidates[at].next_page != page.start { return false }
+  @receive_from_candidate(at, page)
   true
+}
+
+// The peer had lost its place by timing out, and now wins it back.
+fn Search.receive_late_first_page(edit self, peer: Id, page: Page) {
+  proved require page.start == 0 and @first_page_timed_out.has(peer)
+
+  _ = @first_page_timed_out.swap_remove(peer)
+  @candidates.insert(place_of(peer, @candidates, @target), Candidate.replied(peer, page))
+  @history = proof_only(@history.after_reply(peer, page))
+  proof late_first_page_agrees(old self, peer, page, @candidates, @first_page_timed_out)
+  consider(edit @candidates, page.peers, @first_page_timed_out, @owner, @target)
+}
+
+// The page is the one that the candidate at this position was last asked for.
+fn Search.receive_from_candidate(edit self, at: Size, page: Page) {
+  proved require at < @candidates.size
+  proved require @candidates[at].status is not :idle and @candidates[at].next_page == page.start
+
+  peer = @candidates[at].id
+  if @candidates[at].status is :waiting(_) { @in_flight -= 1 }
+  @candidates[at] = Candidate.replied(peer, page)
+  @history = proof_only(@history.after_reply(peer, page))
+  proof candidate_page_agrees(old self, at, page, @candidates)
+  consider(edit @candidates, page.peers, @first_page_timed_out, @owner, @target)
 }
 
 // Takes in a peer from outside, as if a reply had named it. Returns whether it's a new candidate.

@@ -105,23 +105,73 @@ proof fn late_reply_settles(history: History, peer: Id, page: Page) {
 
 // A reply that counts adds the peers that it names and the page that it offers, and takes nothing
 // away.
+spec fn adds_offers(history: History, peer: Id, page: Page) -> Bool {
+  after = history.after_reply(peer, page)
+  (every other: Id {
+    after.has_heard_of(other) == (history.has_heard_of(other) or page.peers.has(other))
+  })
+    and (every other: Id {
+      every start: Distance {
+        if history.was_offered(other, start) { after.was_offered(other, start) }
+      }
+    })
+    and (page.next is not some(start) or after.was_offered(peer, start))
+}
+
 proof fn reply_adds_offers(history: History, peer: Id, page: Page) {
   require any each in history.exchanges {
     each.peer == peer and each.start == page.start and each.reply is none
   }
 
-  spec after = history.after_reply(peer, page)
-  claim every other: Id {
-    after.has_heard_of(other) == (history.has_heard_of(other) or page.peers.has(other))
+  claim adds_offers(history, peer, page)
+}
+
+// Once a late peer is a candidate again, only the peers that its page names are left to add.
+proof fn late_first_page_agrees(
+  before: Search,
+  peer: Id,
+  page: Page,
+  candidates: [Candidate],
+  first_page_timed_out: Set<Id>,
+) {
+  spec at = place_of(peer, before.candidates, before.target)
+
+  require page.start == 0 and before.first_page_timed_out.has(peer)
+  require candidates
+    == before.candidates[..at] + [Candidate.replied(peer, page)] + before.candidates[at..]
+  require every other: Id {
+    first_page_timed_out.has(other) == (other != peer and before.first_page_timed_out.has(other))
   }
 
-  claim every other: Id {
-    every start: Distance {
-      if history.was_offered(other, start) { after.was_offered(other, start) }
-    }
-  }
+  claim is_farthest_first(candidates, before.target)
+  claim candidates.count(each => each.status is :waiting(_)) == before.in_flight
+  claim queries_agree(candidates, first_page_timed_out, before.history.after_reply(peer, page))
+  claim peers_agree(candidates, first_page_timed_out, before.history)
+  claim adds_offers(before.history, peer, page)
 
-  claim page.next is not some(start) or after.was_offered(peer, start)
+  place_is_strict(peer, before.candidates, before.target)
+  late_reply_settles(before.history, peer, page)
+  reply_adds_offers(before.history, peer, page)
+}
+
+// The same, once a candidate's page has been recorded.
+proof fn candidate_page_agrees(before: Search, at: Size, page: Page, candidates: [Candidate]) {
+  require at < before.candidates.size
+
+  spec asked = before.candidates[at]
+
+  require asked.status is not :idle and asked.next_page == page.start
+  require candidates == before.candidates.with_item_at(at, Candidate.replied(asked.id, page))
+
+  claim queries_agree(
+    candidates,
+    before.first_page_timed_out,
+    before.history.after_reply(asked.id, page),
+  )
+  claim peers_agree(candidates, before.first_page_timed_out, before.history)
+  claim adds_offers(before.history, asked.id, page)
+
+  reply_adds_offers(before.history, asked.id, page)
 }
 
 // A peer that isn't a candidate ties with none, so it has just one place among them.
