@@ -3,11 +3,10 @@
 // A full bucket favors the contacts that it already has. A stranger only gets in by challenging the
 // contact that has been quiet the longest, and only if that contact then ignores every ping.
 import ./ids { Id }
+import ./numbers { Positive }
 
 // More than one, so that a single lost packet can't cost a contact its place.
 pub const pings_before_eviction = 3
-
-pub type Capacity = Int where it >= 1
 
 // What began a challenge: a packet from the stranger, or meeting it.
 pub type Origin = packet | meeting
@@ -23,7 +22,7 @@ pub data Challenge {
 }
 
 pub type Bucket {
-  pub readonly capacity: Capacity,
+  pub readonly capacity: Positive,
   pub readonly ping_timeout: Duration,
   pub readonly contacts: List<Id> = [],  // The one that has been quiet the longest is first.
   pub readonly challenge: Challenge? = none,
@@ -76,7 +75,7 @@ spec fn last_heard(events: [Event], peer: Id) -> Int {
 // What the node has to do or report when a ping has gone unanswered.
 pub type Verdict = ping_again(contact: Id) | evicted(contact: Id, stranger: Id)
 
-pub fn Bucket.new(capacity: Capacity, ping_timeout: Duration) -> Bucket {
+pub fn Bucket.new(capacity: Positive, ping_timeout: Duration) -> Bucket {
   Bucket { capacity, ping_timeout }
 }
 

@@ -3,6 +3,11 @@
 pub type Id = u64
 pub type Distance = u64
 
+// How wide a network's identifiers are.
+pub type Bits = Int where 1 <= it <= 64
+
+pub fn largest_id(bits: Bits) -> Id { u64.max_value() >> (64 - bits) }
+
 // Reads an identifier as a user writes it: in hexadecimal, with or without "0x".
 pub fn parse(text: Str) -> Id? { text.trim_prefix("0x").bytes.parse_digits_u64(16) }
 
@@ -22,6 +27,7 @@ pub fn bucket_index(owner: Id, peer: Id) -> Int {
   distance(owner, peer).bit_width() - 1
 }
 
+expect largest_id(1) == 1 and largest_id(12) == 0xfff and largest_id(64) == u64.max_value()
 expect distance(0b1100, 0b1010) == 0b0110
 expect distance(7, 8) == 15  // Numbers that are next to each other can be far apart.
 expect bucket_index(0b1000, 0b1001) == 0

@@ -2,13 +2,12 @@
 import cli
 import io
 import system
-import ./ids { Id }
-import ./network { Percent }
+import ./ids { Bits, Id }
+import ./numbers { Percent, Positive }
 import ./replay { Setup }
 import ./report
-import ./scenario { Bits, Plan }
+import ./scenario { Plan }
 import ./script { Script }
-import ./search { Positive }
 
 data Target { id: Id }
 
@@ -45,7 +44,7 @@ data Options {
     "too few arguments for TARGET...: expected at least 1",
     script is not none or scenario.has_room(bits, peers),
     "there are more --peers than identifiers of that many --bits",
-    script is not none or targets.all(target => target.id <= scenario.largest_id(bits)),
+    script is not none or targets.all(target => target.id <= ids.largest_id(bits)),
     "a target is wider than --bits"
 
 Options is cli.Cli {

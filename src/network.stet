@@ -5,9 +5,7 @@ import sorted
 import ./event_queue { EventQueue, Scheduled }
 import ./ids { Id, distance }
 import ./node { Action, Cause, Message, Node, Notice, SearchId, Settings }
-import ./search { Positive }
-
-pub type Percent = Int where 0 <= it <= 100
+import ./numbers { Percent, Positive }
 
 // The default is a calm network, where every packet arrives once and at once.
 pub data Conditions {

@@ -4,8 +4,9 @@ part node_rules, proofs/ending, proofs/node, proofs/restarting
 
 import ./history { Exchange, History }
 import ./ids { Distance, Id }
+import ./numbers { Positive }
 import ./routing { Page, Table }
-import ./search { Limits, Positive, Search }
+import ./search { Limits, Search }
 
 pub data Settings {
   bucket_size: Positive,  // This is also the size of a page.

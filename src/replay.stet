@@ -4,8 +4,8 @@ import ./ids { Id }
 import ./journal { Journal }
 import ./network { Conditions, Network, Step, Tally, Trace }
 import ./node { Notice, SearchId, Settings }
+import ./numbers { Positive }
 import ./script { Cue, Script }
-import ./search { Positive }
 
 const latency = 10ms
 

@@ -1,8 +1,7 @@
 // Turns searches and a script's other reports into the text that the command prints.
-import ./ids { Id, distance }
+import ./ids { Bits, Id, distance }
 import ./network { Step, Tally, Trace }
 import ./replay { Report, Start }
-import ./scenario { Bits }
 
 // This is enough for most searches, so that their timelines line up with each other too.
 const min_time_width = 8

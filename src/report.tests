@@ -56,7 +56,7 @@ test "a search with nobody to ask" {
 expect hex(u64.max_value(), 64) == "ffffffffffffffff"
 
 test "a list has each peer as it's written alone" (bits: Bits, drawn: List<Id>) {
-  peers = drawn.map(peer => peer & scenario.largest_id(bits))
+  peers = drawn.map(peer => peer & ids.largest_id(bits))
   expect spaced(peers, bits) == peers.map(peer => hex(peer, bits)).join(" ")
 }
 
@@ -84,7 +84,7 @@ fn from_column(headings: Str, heading: Str, line: Str) -> Text {
 }
 
 test "every row's columns are under their headings" (bits: Bits, waits: List<u32>, drawn: Id) {
-  peer = drawn & scenario.largest_id(bits)
+  peer = drawn & ids.largest_id(bits)
   var steps: List<Step> = [Step { elapsed: 0s, cause: :started, shortlist: [peer] }]
   for wait in waits.sorted() {
     steps.push(Step { elapsed: Duration.from_ms(wait), cause: :timed_out(peer), shortlist: [peer] })

@@ -1,8 +1,9 @@
 // A node's routing table: one bucket of contacts for each bit of distance.
 part proofs/routing
 
-import ./bucket { Bucket, Capacity, Verdict }
+import ./bucket { Bucket, Verdict }
 import ./ids { Distance, Id, bucket_index, distance }
+import ./numbers { Positive }
 
 pub type Table { pub readonly owner: Id, pub readonly buckets: List<Bucket> }
   claim @buckets.size == 64
@@ -20,7 +21,7 @@ pub type Table { pub readonly owner: Id, pub readonly buckets: List<Bucket> }
 pub data Page { start: Distance, peers: List<Id>, next: Distance? }
   where next is not some(after) or after > start
 
-pub fn Table.new(owner: Id, bucket_size: Capacity, ping_timeout: Duration) -> Table {
+pub fn Table.new(owner: Id, bucket_size: Positive, ping_timeout: Duration) -> Table {
   Table { owner, buckets: List.filled(64, Bucket(bucket_size, ping_timeout)) }
 }
 

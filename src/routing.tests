@@ -1,4 +1,4 @@
-fn table_of(owner: Id, bucket_size: Capacity, peers: [Id]) -> Table {
+fn table_of(owner: Id, bucket_size: Positive, peers: [Id]) -> Table {
   var routes = Table(owner, bucket_size, 1s)
   for peer in peers { routes.hear(peer) }
   routes

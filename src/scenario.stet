@@ -1,13 +1,11 @@
 // Builds the network that the command searches: peers join it while it's calm, and then the faults
 // begin.
 import random
-import ./ids { Id }
+import ./ids { Bits, Id, largest_id }
 import ./joining
-import ./network { Conditions, Network, Percent }
+import ./network { Conditions, Network }
 import ./node { Settings }
-import ./search { Positive }
-
-pub type Bits = Int where 1 <= it <= 64
+import ./numbers { Percent, Positive }
 
 const min_latency = 10ms
 const max_latency = 50ms
@@ -27,8 +25,6 @@ pub data Plan {
   repeat_percent: Percent,
   seed: Int,
 } where has_room(bits, peers), timeout > 0s, slow_delay >= 0s
-
-pub fn largest_id(bits: Bits) -> Id { u64.max_value() >> (64 - bits) }
 
 pub fn has_room(bits: Bits, peers: Positive) -> Bool { u64(peers - 1) <= largest_id(bits) }
 

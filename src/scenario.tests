@@ -11,7 +11,6 @@ const plan = Plan {
   seed: 1,
 }
 
-expect largest_id(1) == 1 and largest_id(12) == 0xfff and largest_id(64) == u64.max_value()
 expect has_room(4, 16) and not has_room(4, 17) and has_room(64, Int.max_value())
 
 test "some peers leave before the first search, and the rest after it starts" {

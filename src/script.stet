@@ -1,8 +1,7 @@
 // Reads a script: the peers of a network, and then what each of them does, and when.
 import cli
-import ./ids { Id, bucket_index }
-import ./scenario { Bits }
-import ./search { Positive }
+import ./ids { Bits, Id, bucket_index }
+import ./numbers { Positive }
 
 pub type Time = Duration where 0s <= it <= 24h
 
@@ -156,7 +155,7 @@ fn Reader.read_declared(self, name: Str) -> Id {
 fn Reader.read_id(self, word: Str) -> Id {
   id = ids.parse(word)
     else fail Mistake { reason: "identifier {word} isn't a hexadecimal number of up to 64 bits" }
-  if id > scenario.largest_id(@bits) {
+  if id > ids.largest_id(@bits) {
     fail Mistake { reason: "identifier {word} is wider than --bits" }
   }
 

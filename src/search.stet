@@ -13,9 +13,8 @@ part proofs/search
 
 import ./history { Exchange, History }
 import ./ids { Distance, Id, distance }
+import ./numbers { Positive }
 import ./routing { Page }
-
-pub type Positive = Int where it >= 1
 
 pub data Limits {
   width: Positive,     // How many peers to find, which Kademlia calls k.
