@@ -5,8 +5,8 @@ type Small = Int where 1 <= it <= 4
 
 // Each peer is introduced by the one that joined before it.
 fn network_of(peers: [Id], bucket_size: Small, parallel: Small = 2) -> Network {
-  settings = Settings { bucket_size, parallel, query_timeout: 1s, ping_timeout: 1s }
-  var world = Network(settings, random.new(1))
+  settings = Settings { bucket_size, parallel, query_timeout: 1s }
+  var world = Network(settings, 1s, random.new(1))
   for at, peer in peers { join(edit world, peer, peers.get(at - 1), 8) }
   world
 }

@@ -3,8 +3,9 @@ import cli
 import io
 import system
 import ./ids { Bits, Id }
+import ./node { Settings }
 import ./numbers { Percent, Positive }
-import ./replay { Setup }
+import ./replay
 import ./report
 import ./scenario { Plan }
 import ./script { Script }
@@ -56,13 +57,15 @@ Options is cli.Cli {
   repeats as "--repeats PERCENT"
 }
 
+fn Options.settings(self) -> Settings {
+  Settings { bucket_size: @bucket_size, parallel: @parallel, query_timeout: @timeout }
+}
+
 fn Options.plan(self) -> Plan {
   Plan {
     peers: @peers,
     bits: @bits,
-    bucket_size: @bucket_size,
-    parallel: @parallel,
-    timeout: @timeout,
+    settings: @settings(),
     departure_percent: @departures,
     slow_percent: @slow,
     slow_delay: @slow_delay,
@@ -76,7 +79,7 @@ fn run(plan: Plan, targets: [Target], print: fn([u8]) fails io.Error) {
   peers = plan.peers.with_noun("peer", "peers")
   print("Searching from {report.hex(made.searcher, plan.bits)} in a network of {peers}\n\n")
   for target in targets {
-    trace = made.world.search(made.searcher, target.id, plan.bucket_size)
+    trace = made.world.search(made.searcher, target.id, plan.settings.bucket_size)
     print(report.search(target.id, trace, plan.bits))
     print(report.accuracy(trace.answer, made.true_nearest(target.id), plan.bits) + "\n")
   }
@@ -86,13 +89,8 @@ fn run(plan: Plan, targets: [Target], print: fn([u8]) fails io.Error) {
 }
 
 fn run_script(given: Script, options: Options, print: fn([u8]) fails io.Error) {
-  setup = Setup {
-    bucket_size: options.bucket_size,
-    parallel: options.parallel,
-    timeout: options.timeout,
-  }
-
-  tally = replay.run(given, setup, each => print(report.replayed(each, options.bits) + "\n"))
+  tally =
+    replay.run(given, options.settings(), each => print(report.replayed(each, options.bits) + "\n"))
   print(report.totals(tally))
 }
 

@@ -36,6 +36,7 @@ pub type Network {
   pub conditions: Conditions = Conditions {},
   pub tally: Tally = Tally {},
   pub readonly settings: Settings,
+  pub readonly ping_timeout: Duration,
   pub readonly now: Duration = 0s,
   pub readonly nodes: Map<Id, Node> = Map(),  // A node that departs moves to `away`.
   away: Map<Id, Node> = Map(),
@@ -48,15 +49,16 @@ pub type Network {
 pub data Step { elapsed: Duration, cause: Cause, shortlist: List<Id> }
 pub data Trace { steps: List<Step>, answer: List<Id> }
 
-pub fn Network.new(settings: Settings, take rng: random.Rng) -> Network {
-  Network { settings, rng }
+pub fn Network.new(settings: Settings, ping_timeout: Duration, take rng: random.Rng) -> Network {
+  Network { settings, ping_timeout, rng }
 }
 
 // Adds a new peer, or restarts one that has departed. Either way, it knows only these contacts.
 pub fn Network.add(edit self, id: Id, contacts: [Id]) {
   require not @nodes.has(id)
 
-  var added = @away.swap_remove(id).map(departed => departed.restarted()) else Node(id, @settings)
+  var added = @away.swap_remove(id).map(departed => departed.restarted())
+    else Node(id, @settings, @ping_timeout)
   for contact in contacts { added.introduce(contact) }
   @nodes[id] = added
 }

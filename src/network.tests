@@ -5,8 +5,8 @@ const fixed_latency = Conditions { min_latency: 10ms, max_latency: 10ms }
 
 // Peers 8, 4, 2 and 1 each know only the next one, and every packet takes 10 ms.
 fn chain() -> Network {
-  settings = Settings { bucket_size: 2, parallel: 2, query_timeout: 100ms, ping_timeout: 1s }
-  var network = Network(settings, random.new(1))
+  settings = Settings { bucket_size: 2, parallel: 2, query_timeout: 100ms }
+  var network = Network(settings, 1s, random.new(1))
   network.conditions = fixed_latency
   network.add(8, [4])
   network.add(4, [2])
@@ -50,7 +50,7 @@ test "a peer that departs during a search times out" {
 
 // Only 40 knows of 32, and its first page is filled by 1 and 2, which have left.
 test "departed peers don't hide a live one, even if only a farther peer knows it" {
-  var network = Network(chain().settings, random.new(1))
+  var network = Network(chain().settings, 1s, random.new(1))
   network.add(128, [36, 40])
   network.add(36, [38])
   network.add(40, [1, 2, 32])
@@ -77,7 +77,7 @@ test "a reply that's held up for too long times out" {
 // Each round trip takes 20 ms.
 test "a reply has to come before its deadline, and not just at it" {
   (query_timeout, found) = each((20ms, 0), (21ms, 1))
-  var network = Network(Settings { ..chain().settings, query_timeout }, random.new(1))
+  var network = Network(Settings { ..chain().settings, query_timeout }, 1s, random.new(1))
   network.conditions = fixed_latency
   network.add(8, [4])
   network.add(4, [])
@@ -86,7 +86,7 @@ test "a reply has to come before its deadline, and not just at it" {
 
 // When each copy of one packet arrives, if it's sent at time zero.
 fn arrivals(conditions: Conditions, message: Message, seed: Int) -> List<Duration> {
-  var network = Network(chain().settings, random.new(seed))
+  var network = Network(chain().settings, 1s, random.new(seed))
   network.conditions = conditions
   network.send(8, 4, message)
   event_queue.pending(network.events).map(queued => queued.at)
@@ -189,8 +189,8 @@ test "the slowest round trip is the longest that a ping can wait" {
 
 // Peer 0 has room for only one of 8 and 9, and 9's query challenges 8.
 fn challenge_with_slow_pongs(ping_timeout: Duration) -> Network {
-  settings = Settings { bucket_size: 1, parallel: 1, query_timeout: 100ms, ping_timeout }
-  var network = Network(settings, random.new(1))
+  settings = Settings { bucket_size: 1, parallel: 1, query_timeout: 100ms }
+  var network = Network(settings, ping_timeout, random.new(1))
   network.conditions = Conditions { ..fixed_latency, slow_percent: 100, slow_delay: 1h }
   network.add(0, [8])
   network.add(8, [])
@@ -248,8 +248,8 @@ type Few = Int where 1 <= it <= 4
 // Peers with random contacts, most of which have left. Nobody joined, so a peer may be known to
 // just one other, however far away.
 fn tangle(searcher: Id, bucket_size: Few, parallel: Few, seed: Int) -> Network {
-  settings = Settings { bucket_size, parallel, query_timeout: 1s, ping_timeout: 1s }
-  var network = Network(settings, random.stream(seed, 0)), rng = random.stream(seed, 1)
+  settings = Settings { bucket_size, parallel, query_timeout: 1s }
+  var network = Network(settings, 1s, random.stream(seed, 0)), rng = random.stream(seed, 1)
   network.conditions = Conditions { min_latency: 10ms, max_latency: 50ms, repeat_percent: 20 }
   everyone = List.filled_by(64, at => u64(at))
   for peer in everyone {
@@ -413,9 +413,7 @@ test "the rules hold under any mix of faults" (
   plan = Plan {
     peers,
     bits: 8,
-    bucket_size,
-    parallel,
-    timeout: Duration.from_ms(timeout),
+    settings: Settings { bucket_size, parallel, query_timeout: Duration.from_ms(timeout) },
     departure_percent: percents[0],
     slow_percent: percents[1],
     slow_delay: Duration.from_ms(slow_delay),
@@ -431,9 +429,7 @@ test "the rules hold when a repeated query gets two different replies" {
   plan = Plan {
     peers: 19,
     bits: 8,
-    bucket_size: 4,
-    parallel: 4,
-    timeout: 115ms,
+    settings: Settings { bucket_size: 4, parallel: 4, query_timeout: 115ms },
     departure_percent: 89,
     slow_percent: 46,
     slow_delay: 18ms,
@@ -448,9 +444,7 @@ test "the rules hold in a busy network that has every fault, and evictions" {
   plan = Plan {
     peers: 60,
     bits: 16,
-    bucket_size: 3,
-    parallel: 3,
-    timeout: 200ms,
+    settings: Settings { bucket_size: 3, parallel: 3, query_timeout: 200ms },
     departure_percent: 35,
     slow_percent: 40,
     slow_delay: 5s,
@@ -463,5 +457,5 @@ test "the rules hold in a busy network that has every fault, and evictions" {
   expect tally.evictions > 0 and tally.slow > 0 and tally.repeated > 0
 
   // Rule 1 was put to the test: three pings as impatient as a query would have missed this pong.
-  expect audited.slowest_pong > plan.timeout * 3
+  expect audited.slowest_pong > plan.settings.query_timeout * 3
 }

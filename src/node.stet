@@ -8,11 +8,12 @@ import ./numbers { Positive }
 import ./routing { Page, Table }
 import ./search { Limits, Search }
 
+// What the user chooses for every node. A ping's timeout isn't here, since it depends on how slow
+// the network can be.
 pub data Settings {
   bucket_size: Positive,  // This is also the size of a page.
   parallel: Positive,
   query_timeout: Duration,
-  ping_timeout: Duration,
 }
 
 // Tells a node's searches apart, so that a straggling reply to one isn't taken for another's.
@@ -41,24 +42,27 @@ pub type Action = send(to: Id, Message) | wake(at: Duration, Timer) | notify(Not
 pub type Node {
   pub readonly routes: Table,
   settings: Settings,
+  ping_timeout: Duration,
   searches: Map<SearchId, Search> = Map(),
   next_search: SearchId = 0,
 
   // The pings that have been sent to each peer since it was last heard from.
   unanswered: ProofOnly<List<Ping>> = proof_only([]),
 }
-  claim every each in @routes.buckets { each.ping_timeout == @settings.ping_timeout }
+  claim every each in @routes.buckets { each.ping_timeout == @ping_timeout }
   claim every each in @routes.buckets { each.capacity == @settings.bucket_size }
 
   // Every ping that a challenge has counted was really sent.
   claim every each in @routes.buckets {
     if each.challenge is some(open) {
-      has_ignored(@unanswered, open.contact, open.pings_sent, @settings.ping_timeout, open.deadline)
+      has_ignored(@unanswered, open.contact, open.pings_sent, @ping_timeout, open.deadline)
     }
   }
 
   claim every method {
-    @settings == old @settings and @routes.owner == old @routes.owner
+    @settings == old @settings
+      and @ping_timeout == old @ping_timeout
+      and @routes.owner == old @routes.owner
   }
 
   // The methods that are excepted here have claims of their own. One that's added later can't get
@@ -80,18 +84,22 @@ pub type Node {
   // A running search always has a query in flight, and as many as it can use.
   claim every _, running in @searches { running.history.is_waiting() and running.is_busy() }
 
-pub fn Node.new(id: Id, settings: Settings) -> Node {
-  claim result.routes.owner == id and result.settings == settings
+pub fn Node.new(id: Id, settings: Settings, ping_timeout: Duration) -> Node {
+  claim result.routes.owner == id
+    and result.settings == settings
+    and result.ping_timeout == ping_timeout
   claim result.searches.size == 0 and result.unanswered.size == 0
 
-  Node { routes: Table(id, settings.bucket_size, settings.ping_timeout), settings }
+  Node { routes: Table(id, settings.bucket_size, ping_timeout), settings, ping_timeout }
 }
 
 // What this node is after a restart. It has forgotten everything but how many searches it has
 // begun, since replies and timers for the old ones may still come, and mustn't be taken for a new
 // one's.
 pub fn Node.restarted(self) -> Node {
-  claim result.routes.owner == @routes.owner and result.settings == @settings
+  claim result.routes.owner == @routes.owner
+    and result.settings == @settings
+    and result.ping_timeout == @ping_timeout
   claim result.searches.size == 0 and result.unanswered.size == 0
   claim every peer: Id {
     not result.routes.knows(peer) and not result.routes.is_challenged(peer)
@@ -99,7 +107,7 @@ pub fn Node.restarted(self) -> Node {
 
   claim result.next_search == @next_search
 
-  Node { ..Node(@routes.owner, @settings), next_search: @next_search }
+  Node { ..Node(@routes.owner, @settings, @ping_timeout), next_search: @next_search }
 }
 
 // Gives a node a contact with no packet, as for each that it starts or restarts with. It counts as
@@ -120,7 +128,7 @@ fn Node.hear(edit self, peer: Id) {
         @unanswered.filter(sent => sent.contact != peer),
         open.contact,
         open.pings_sent,
-        @settings.ping_timeout,
+        @ping_timeout,
         open.deadline,
       )
     }
@@ -288,7 +296,7 @@ pub fn Node.wake(edit self, timer: Timer, now: Duration) -> List<Action> {
   // Rule 1. The three is written out, so that a change to the bucket's constant can't weaken it.
   claim every contact: Id {
     if (old @routes).knows(contact) and not @routes.knows(contact) {
-      has_ignored(old @unanswered, contact, 3, @settings.ping_timeout, now)
+      has_ignored(old @unanswered, contact, 3, @ping_timeout, now)
     }
   }
 
@@ -314,7 +322,7 @@ pub fn Node.wake(edit self, timer: Timer, now: Duration) -> List<Action> {
     }
     :ping(contact) => match @routes.expire(contact, now) {
       none => []
-      some(:ping_again(silent)) => ping(silent, now, @settings.ping_timeout, edit @unanswered)
+      some(:ping_again(silent)) => ping(silent, now, @ping_timeout, edit @unanswered)
       some(:evicted(silent, stranger)) => [:notify(:evicted(silent, stranger))]
     }
   }
@@ -326,7 +334,7 @@ fn Node.challenge_for_sender(edit self, stranger: Id, now: Duration) -> List<Act
   claim @unanswered == old @unanswered + pings_in(result, now)
 
   contact = @routes.challenge_for_sender(stranger, now) else return []
-  ping(contact, now, @settings.ping_timeout, edit @unanswered)
+  ping(contact, now, @ping_timeout, edit @unanswered)
 }
 
 // Makes a contact of a peer that was met, or else pings the contact that it gets to challenge.
@@ -335,7 +343,7 @@ fn Node.offer_place(edit self, peer: Id, now: Duration) -> List<Action> {
   claim @unanswered == old @unanswered + pings_in(result, now)
 
   contact = @routes.meet(peer, now) else return []
-  ping(contact, now, @settings.ping_timeout, edit @unanswered)
+  ping(contact, now, @ping_timeout, edit @unanswered)
 }
 
 fn ping(

@@ -1,6 +1,6 @@
 // Node 0, whose buckets hold one contact each.
 fn node_knowing(contacts: [Id]) -> Node {
-  var node = Node(0, Settings { bucket_size: 1, parallel: 2, query_timeout: 1s, ping_timeout: 5s })
+  var node = Node(0, Settings { bucket_size: 1, parallel: 2, query_timeout: 1s }, ping_timeout: 5s)
   for contact in contacts { node.introduce(contact) }
   node
 }

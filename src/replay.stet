@@ -4,13 +4,9 @@ import ./ids { Id }
 import ./journal { Journal }
 import ./network { Conditions, Network, Step, Tally, Trace }
 import ./node { Notice, SearchId, Settings }
-import ./numbers { Positive }
 import ./script { Cue, Script }
 
 const latency = 10ms
-
-// What the command line says about every node.
-pub data Setup { bucket_size: Positive, parallel: Positive, timeout: Duration } where timeout > 0s
 
 // How a search began.
 pub data Start { searcher: Id, target: Id, at: Duration }
@@ -28,8 +24,8 @@ type Replay {
   running: Map<Id, Map<SearchId, Running>> = Map(),  // Each peer's searches that have yet to end.
 }
 
-pub fn run<E>(given: Script, setup: Setup, report: fn(Report) fails E) -> Tally {
-  var replay = Replay { world: network_for(given, setup) }
+pub fn run<E>(given: Script, settings: Settings, report: fn(Report) fails E) -> Tally {
+  var replay = Replay { world: network_for(given, settings) }
   for cue in given.cues {
     // At one instant, the script's lines go ahead of packets and timers.
     while replay.world.events.next_due() is some(due) and due < cue.at {
@@ -46,16 +42,11 @@ pub fn run<E>(given: Script, setup: Setup, report: fn(Report) fails E) -> Tally 
   replay.world.tally
 }
 
-fn network_for(given: Script, setup: Setup) -> Network {
-  settings = Settings {
-    bucket_size: setup.bucket_size,
-    parallel: setup.parallel,
-    query_timeout: setup.timeout,
-    ping_timeout: ping_timeout(given.cues, setup.timeout),
-  }
+fn network_for(given: Script, settings: Settings) -> Network {
+  wait = ping_timeout(given.cues, settings.query_timeout)
 
   // These conditions leave nothing to chance, so the seed makes no difference.
-  var world = Network(settings, random.new(0))
+  var world = Network(settings, wait, random.new(0))
   world.conditions = Conditions { min_latency: latency, max_latency: latency }
   for peer, contacts in given.peers { world.add(peer, contacts) }
   world

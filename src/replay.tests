@@ -1,9 +1,10 @@
+import ./numbers { Positive }
 import ./replay_model
 import ./routing
 
-const setup = Setup { bucket_size: 1, parallel: 3, timeout: 500ms }
+const settings = Settings { bucket_size: 1, parallel: 3, query_timeout: 500ms }
 
-fn reports_of(text: Str, given: Setup = setup) -> List<Report> {
+fn reports_of(text: Str, given: Settings = settings) -> List<Report> {
   var reports = List<Report>()
   _ = run(script.parse(text, 8, given.bucket_size), given, report => reports.push(report))
   reports
@@ -175,14 +176,14 @@ fn is_present(cues: [Cue], peer: Id, time: Duration) -> Bool {
 }
 
 // The harms that must never happen, judged from the script and its reports alone.
-fn expect_no_harm(given: Script, chosen: Setup, reports: [Report]) {
+fn expect_no_harm(given: Script, chosen: Settings, reports: [Report]) {
   var unreported = given.cues.filter_map(cue => if cue.act is :finds(target) {
     Start { searcher: cue.peer, target, at: cue.at }
   } else {
     none
   })
 
-  wait = ping_timeout(given.cues, chosen.timeout)
+  wait = ping_timeout(given.cues, chosen.query_timeout)
   for report in reports {
     if report is :answered(start, trace, _) {
       expect_fair_answer(given.cues, start, trace, chosen.bucket_size)
@@ -191,7 +192,7 @@ fn expect_no_harm(given: Script, chosen: Setup, reports: [Report]) {
     match report {
       :answered(start, Trace { steps, .. }, _) | :abandoned(start, steps, _) => {
         _ = unreported.remove(unreported.find(start) else panic("each search is reported once"))
-        expect_own_steps(given.cues, start, steps, chosen.timeout)
+        expect_own_steps(given.cues, start, steps, chosen.query_timeout)
       }
       :evicted(at, _, contact, _) => for pings_ago in 1..=3 {
         expect not is_present(given.cues, contact, at - wait * pings_ago + 10ms)
@@ -243,7 +244,11 @@ fn expect_own_steps(cues: [Cue], start: Start, steps: [Step], timeout: Duration)
   }
 }
 
-fn check_random_script(seed: Int, chosen: Setup, has_meetings: Bool = false) -> replay_model.Model {
+fn check_random_script(
+  seed: Int,
+  chosen: Settings,
+  has_meetings: Bool = false,
+) -> replay_model.Model {
   given = random_script(seed, chosen.bucket_size, has_meetings)
   var reports = List<Report>()
   tally = run(given, chosen, report => reports.push(report))
@@ -262,7 +267,7 @@ test "any script does no harm, and runs as the plain model does" (
   parallel: Few,
   timeout: Ticks,
 ) {
-  chosen = Setup { bucket_size, parallel, timeout: 5ms * timeout }
+  chosen = Settings { bucket_size, parallel, query_timeout: 5ms * timeout }
   for has_meetings in [false, true] { _ = check_random_script(seed, chosen, has_meetings) }
 }
 
@@ -284,7 +289,8 @@ test "a peer whose contacts have all left finds any live peer that it has met" (
   for peer in departed { text.add("peer {peer}\n") }
   for peer in departed { text.add("at 0s {peer} leaves\n") }
   text.add("at 1s 0 meets {live}\nat {1s + 2ms * Int(delay)} 0 finds {target.hex(1)}")
-  reports = reports_of(text, Setup { ..setup, bucket_size, timeout: 20ms + 5ms * timeout })
+  reports =
+    reports_of(text, Settings { ..settings, bucket_size, query_timeout: 20ms + 5ms * timeout })
   expect reports.any(report => report is :answered(_, trace, _) and trace.answer == [peers[0]])
 }
 
@@ -302,11 +308,15 @@ test "no timer outlives a restart, whatever peers do in one instant" (acts: List
     })
   }
 
-  expect reports_of(text) == replay_model.run(script.parse(text, 8, 1), setup).reports
+  expect reports_of(text) == replay_model.run(script.parse(text, 8, 1), settings).reports
 }
 
 test "random scripts do put the rules to the test" {
-  models = List.filled_by(300, seed => check_random_script(seed, Setup { ..setup, timeout: 40ms }))
+  models = List.filled_by(300, seed => check_random_script(seed, Settings {
+    ..settings,
+    query_timeout: 40ms,
+  }))
+
   expect models.sum(model => model.tally.evictions) >= 10
   expect models.sum(model => model.stale_replies) >= 10
   expect models.sum(model => model.reports.count(each => each is :abandoned(_, _, _))) >= 10
@@ -315,7 +325,8 @@ test "random scripts do put the rules to the test" {
 test "random meetings do reach running searches, whose peers then reply or time out" {
   var replies = 0, timeouts = 0
   for seed in 0..300 {
-    model = check_random_script(seed, Setup { ..setup, timeout: 40ms }, has_meetings: true)
+    model =
+      check_random_script(seed, Settings { ..settings, query_timeout: 40ms }, has_meetings: true)
     for report in model.reports {
       :answered(_, trace, _) = report else continue
       causes = trace.steps.map(step => step.cause)

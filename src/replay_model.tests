@@ -5,7 +5,7 @@
 import ./ids { Id }
 import ./network { Step, Tally, Trace }
 import ./node { Action, Message, Node, SearchId, Settings, Timer }
-import ./replay { Report, Setup, Start }
+import ./replay { Report, Start }
 import ./script { Cue, Script }
 
 // `life` is how many times the peer that asked, or set the timer, had returned by then.
@@ -24,6 +24,7 @@ data Open { id: SearchId, start: Start, steps: List<Step> = [] }
 
 pub type Model {
   settings: Settings,
+  ping_timeout: Duration,
   now: Duration = 0s,
   peers: Map<Id, Peer> = Map(),
   pending: List<Pending> = [],  // In the order that they were sent or set.
@@ -33,16 +34,10 @@ pub type Model {
   pub stale_replies: Int = 0,  // Those that a new node would have taken for a running search's.
 }
 
-pub fn run(given: Script, setup: Setup) -> Model {
+pub fn run(given: Script, settings: Settings) -> Model {
   longest_lag = given.cues.map(cue => if cue.act is :lags(lag) { lag } else { 0s }).max() else 0s
-  settings = Settings {
-    bucket_size: setup.bucket_size,
-    parallel: setup.parallel,
-    query_timeout: setup.timeout,
-    ping_timeout: setup.timeout + 20ms + longest_lag,
-  }
-
-  var model = Model { settings }, cues = copy given.cues
+  ping_timeout = settings.query_timeout + 20ms + longest_lag
+  var model = Model { settings, ping_timeout }, cues = copy given.cues
   for id, contacts in given.peers {
     model.peers[id] = Peer { node: model.new_node(id, contacts), heard: contacts }
   }
@@ -76,7 +71,7 @@ fn Model.expect_quietest_first(self, id: Id) {
 }
 
 fn Model.new_node(self, id: Id, contacts: [Id]) -> Node {
-  var made = Node(id, @settings)
+  var made = Node(id, @settings, @ping_timeout)
   for contact in contacts { made.introduce(contact) }
   made
 }

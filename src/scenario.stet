@@ -16,15 +16,13 @@ const departure_period = 2s
 pub data Plan {
   peers: Positive,
   bits: Bits,
-  bucket_size: Positive,
-  parallel: Positive,
-  timeout: Duration,
+  settings: Settings,
   departure_percent: Percent,
   slow_percent: Percent,
   slow_delay: Duration,
   repeat_percent: Percent,
   seed: Int,
-} where has_room(bits, peers), timeout > 0s, slow_delay >= 0s
+} where has_room(bits, peers), settings.query_timeout > 0s, slow_delay >= 0s
 
 pub fn has_room(bits: Bits, peers: Positive) -> Bool { u64(peers - 1) <= largest_id(bits) }
 
@@ -46,14 +44,10 @@ pub fn prepare(plan: Plan) -> Scenario {
 
   // A query that times out costs little, so it can be impatient. An eviction can't be undone, so a
   // ping outwaits the slowest reply, and only a peer that has left can fail one.
-  settings = Settings {
-    bucket_size: plan.bucket_size,
-    parallel: plan.parallel,
-    query_timeout: plan.timeout,
-    ping_timeout: max(plan.timeout, conditions.slowest_round_trip()),
-  }
+  ping_timeout = max(plan.settings.query_timeout, conditions.slowest_round_trip())
 
-  var rng = random.stream(plan.seed, 0), world = Network(settings, random.stream(plan.seed, 1))
+  var world = Network(plan.settings, ping_timeout, random.stream(plan.seed, 1))
+  var rng = random.stream(plan.seed, 0)
   peers = draw_ids(edit rng, plan.peers, plan.bits)
   for at, peer in peers {
     joining.join(edit world, peer, rng.choice(peers[..at]), plan.bits)

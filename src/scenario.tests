@@ -1,9 +1,9 @@
+const settings = Settings { bucket_size: 4, parallel: 3, query_timeout: 500ms }
+
 const plan = Plan {
   peers: 101,
   bits: 12,
-  bucket_size: 4,
-  parallel: 3,
-  timeout: 500ms,
+  settings,
   departure_percent: 30,
   slow_percent: 0,
   slow_delay: 0s,
@@ -28,8 +28,9 @@ test "the searcher stays when everyone else leaves" {
 }
 
 test "a ping is given the slowest round trip, however impatient a query is" {
-  slow = Plan { ..plan, peers: 2, timeout: 1ms, slow_delay: 3s }
-  expect prepare(slow).world.settings.ping_timeout == 50ms + 50ms + 3s
+  impatient = Settings { ..settings, query_timeout: 1ms }
+  slow = Plan { ..plan, peers: 2, settings: impatient, slow_delay: 3s }
+  expect prepare(slow).world.ping_timeout == 50ms + 50ms + 3s
 }
 
 test "a network can use every identifier" {
@@ -43,7 +44,8 @@ test "the true nearest peers leave out the searcher" {
 }
 
 test "after three in ten peers have left, searches still find the nearest of the rest" {
-  var made = prepare(Plan { ..plan, bucket_size: 8, seed: each(1..=5) })
+  roomy = Settings { ..settings, bucket_size: 8 }
+  var made = prepare(Plan { ..plan, settings: roomy, seed: each(1..=5) })
   made.world.run_until_quiet()
   others = made.world.nodes.keys().filter(peer => peer != made.searcher)
   for target in 0..4096 by 97 {
@@ -54,7 +56,8 @@ test "after three in ten peers have left, searches still find the nearest of the
 
 // All sixteen identifiers are in use, and half of the peers leave.
 fn half_leaving(seed: Int) -> Scenario {
-  prepare(Plan { ..plan, peers: 16, bits: 4, bucket_size: 2, departure_percent: 50, seed })
+  cramped = Settings { ..settings, bucket_size: 2 }
+  prepare(Plan { ..plan, peers: 16, bits: 4, settings: cramped, departure_percent: 50, seed })
 }
 
 test "a search misses the peers that only departed ones could have named" {
