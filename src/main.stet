@@ -10,6 +10,8 @@ import ./report
 import ./scenario { Plan }
 import ./script { Script }
 
+const program_name: Literal = "nearest-peers"
+
 data Target { id: Id }
 
 Target is Shown {
@@ -41,9 +43,7 @@ data Options {
   repeats: Percent = 10,      // the share of packets that arrive twice
   seed: Int = 1,              // the same seed gives the same run
 }
-  where script is not none or targets.size > 0,
-    "too few arguments for TARGET...: expected at least 1",
-    script is not none or scenario.has_room(bits, peers),
+  where script is not none or scenario.has_room(bits, peers),
     "there are more --peers than identifiers of that many --bits",
     script is not none or targets.all(target => target.id <= ids.largest_id(bits)),
     "a target is wider than --bits"
@@ -74,23 +74,60 @@ fn Options.plan(self) -> Plan {
   }
 }
 
-fn run(plan: Plan, targets: [Target], print: fn([u8]) fails io.Error) {
+fn main() -> u8 {
+  options = cli.read<Options>(program_name) catch e { return report_usage(e) }
+  if options.script is some(file) { return run_with_script(file.path(), options) }
+  run_without_script(options)
+}
+
+fn run_without_script(options: Options) -> u8 {
+  if options.targets.is_empty() { return report_missing_targets() }
+  io.with_stdout(print => print_searches(options.plan(), options.targets, print)) catch e {
+    return report_lost_output(e)
+  }
+
+  0
+}
+
+// Builds a random network, and searches it for each target in turn.
+fn print_searches(plan: Plan, targets: [Target], print: fn([u8]) fails io.Error) {
   var made = scenario.prepare(plan)
   peers = plan.peers.with_noun("peer", "peers")
   print("Searching from {report.hex(made.searcher, plan.bits)} in a network of {peers}\n\n")
   for target in targets {
     trace = made.world.search(made.searcher, target.id, plan.settings.bucket_size)
-    print(report.search(target.id, trace, plan.bits))
-    print(report.accuracy(trace.answer, made.true_nearest(target.id), plan.bits) + "\n")
+    print(report.search(target.id, trace, made.true_nearest(target.id), plan.bits) + "\n")
   }
 
   made.world.run_until_quiet()
   print(report.totals(made.world.tally))
 }
 
-fn run_script(given: Script, options: Options, print: fn([u8]) fails io.Error) {
-  tally =
-    replay.run(given, options.settings(), each => print(report.replayed(each, options.bits) + "\n"))
+// Nothing is replayed until the options and the whole script are known to be good.
+fn run_with_script(path: Path, options: Options) -> u8 {
+  clashes = clashes_with_script(options.targets)
+  if not clashes.is_empty() {
+    names = system.unquoted_line(clashes.join(", "))
+    message: LogLine = "--script has its own targets and network, so it can't be used with {names}"
+    return cli.report(cli.invalid(program_name, message))
+  }
+
+  contents = io.read(path) catch e { return report_error(2, "{e}") }
+
+  // Bytes that aren't UTF-8 do no harm in a comment, and anywhere else they make a bad line.
+  given = script.parse(contents.utf8_lossy(), options.bits, options.bucket_size) catch e {
+    return report_error(2, "line {e.number}: {e.reason}")
+  }
+
+  io.with_stdout(print => print_replay(given, options.settings(), options.bits, print)) catch e {
+    return report_lost_output(e)
+  }
+
+  0
+}
+
+fn print_replay(given: Script, settings: Settings, bits: Bits, print: fn([u8]) fails io.Error) {
+  tally = replay.run(given, settings, each => print(report.replayed(each, bits) + "\n"))
   print(report.totals(tally))
 }
 
@@ -111,50 +148,24 @@ fn clashes_with_script(targets: [Target]) -> List<Text> {
   targets.map(target => "TARGET {target}") + random_options.filter(name => is_given(name))
 }
 
-fn replay_file(path: Path, options: Options) -> u8 {
-  clashes = clashes_with_script(options.targets)
-  if not clashes.is_empty() {
-    names = system.unquoted_line(clashes.join(", "))
-    message: LogLine = "--script has its own targets and network, so it can't be used with {names}"
-    return cli.report(cli.invalid("nearest-peers", message))
-  }
-
-  contents = io.read(path) catch e { return io.report(2, "nearest-peers: {e}") }
-
-  // Bytes that aren't UTF-8 do no harm in a comment, and anywhere else they make a bad line.
-  given = script.parse(contents.utf8_lossy(), options.bits, options.bucket_size) catch e {
-    return io.report(2, "nearest-peers: line {e.number}: {e.reason}")
-  }
-
-  io.with_stdout(print => run_script(given, options, print)) catch e {
-    return report_lost_output(e)
-  }
-
-  0
-}
-
-fn report_lost_output(error: io.Error) -> u8 {
-  io.report(1, "nearest-peers: the output is incomplete: {error}")
-}
-
 // Without a script, missing targets are reported ahead of any bad value, as a required operand is.
 fn report_usage(error: cli.Error) -> u8 {
   is_bad_value = error.reason is :bad_number | :bad_duration | :invalid
   if is_bad_value and error.operand_count == 0 and not is_given("--script") {
-    return cli.report(
-      cli.invalid("nearest-peers", "too few arguments for TARGET...: expected at least 1")
-    )
+    return report_missing_targets()
   }
 
   cli.report(error)
 }
 
-fn main() -> u8 {
-  options = cli.read<Options>("nearest-peers") catch e { return report_usage(e) }
-  if options.script is some(file) { return replay_file(file.path(), options) }
-  io.with_stdout(print => run(options.plan(), options.targets, print)) catch e {
-    return report_lost_output(e)
-  }
+fn report_missing_targets() -> u8 {
+  cli.report(cli.invalid(program_name, "too few arguments for TARGET...: expected at least 1"))
+}
 
-  0
+fn report_lost_output(error: io.Error) -> u8 {
+  report_error(1, "the output is incomplete: {error}")
+}
+
+fn report_error(exit_code: u8, message: LogLine) -> u8 {
+  io.report(exit_code, "{program_name}: {message}")
 }

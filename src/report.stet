@@ -11,16 +11,16 @@ const hex_digits = "0123456789abcdef"
 // Every identifier and distance is padded to the same width, so that they line up and sort as text.
 pub fn hex(id: Id, bits: Bits) -> Text { id.hex(bits.ceil_div(4)) }
 
-pub fn search(target: Id, trace: Trace, bits: Bits) -> Text {
-  "Target {hex(target, bits)}\n" + progress(target, trace.steps, bits) + answer(target, trace, bits)
+// A search in a random network. `nearest` is the true nearest peers, which only the simulator
+// knows.
+pub fn search(target: Id, trace: Trace, nearest: [Id], bits: Bits) -> Text {
+  "Target {hex(target, bits)}\n" + finished(target, trace, nearest, bits)
 }
 
 pub fn replayed(report: Report, bits: Bits) -> Text {
   match report {
-    :answered(start, trace, nearest) => heading(start, bits)
-      + progress(start.target, trace.steps, bits)
-      + answer(start.target, trace, bits)
-      + accuracy(trace.answer, nearest, bits)
+    :answered(start, trace, nearest) =>
+      heading(start, bits) + finished(start.target, trace, nearest, bits)
     :abandoned(start, steps, after) => heading(start, bits)
       + progress(start.target, steps, bits)
       + "  Abandoned after {after.ms()} ms\n"
@@ -36,6 +36,13 @@ pub fn replayed(report: Report, bits: Bits) -> Text {
 
 fn heading(start: Start, bits: Bits) -> Text {
   "Target {hex(start.target, bits)} from {hex(start.searcher, bits)} at {start.at.ms()} ms\n"
+}
+
+// All that's said of a search that has ended, below its heading.
+fn finished(target: Id, trace: Trace, nearest: [Id], bits: Bits) -> Text {
+  progress(target, trace.steps, bits)
+    + answer(target, trace, bits)
+    + accuracy(trace.answer, nearest, bits)
 }
 
 fn progress(target: Id, steps: [Step], bits: Bits) -> Text {
@@ -107,8 +114,8 @@ fn answer(target: Id, trace: Trace, bits: Bits) -> Text {
   text
 }
 
-// Compares an answer with the true nearest peers, which only the simulator knows.
-pub fn accuracy(found: [Id], nearest: [Id], bits: Bits) -> Text {
+// Compares an answer with the true nearest peers.
+fn accuracy(found: [Id], nearest: [Id], bits: Bits) -> Text {
   missed = spaced(nearest.filter(peer => not found.has(peer)), bits)
   "  Nearest peers that are still there, but weren't found: {or_none(missed)}\n"
 }

@@ -8,7 +8,7 @@ test "a search shows its timeouts, and the replies that changed its shortlist" {
     Step { elapsed: 700ms, cause: :replied(0x14), shortlist: [0x14, 0x31] },
     Step { elapsed: 1040ms, cause: :timed_out(0x31), shortlist: [0x14, 0x31] },
   ]
-  expect search(0x10, Trace { steps, answer: [0x14, 0x31] }, 8) == """
+  expect search(0x10, Trace { steps, answer: [0x14, 0x31] }, [0x12, 0x14], 8) == """
     Target 10
           time  event         radius  shortlist
           0 ms  started       90      31 80
@@ -21,6 +21,7 @@ test "a search shows its timeouts, and the replies that changed its shortlist" {
       Answer after 1040 ms:
         14 at distance 04
         31 at distance 21
+      Nearest peers that are still there, but weren't found: 12
 
     """
 }
@@ -43,12 +44,13 @@ test "a meeting has a row if it changed the shortlist, and isn't taken for a rep
 
 test "a search with nobody to ask" {
   trace = Trace { steps: [Step { elapsed: 0s, cause: :started, shortlist: [] }], answer: [] }
-  expect search(1, trace, 5) == """
+  expect search(1, trace, [], 5) == """
     Target 01
           time  event         radius  shortlist
           0 ms  started       -       none
       Timed out: none
       Answer after 0 ms: nobody replied
+      Nearest peers that are still there, but weren't found: none
 
     """
 }
