@@ -208,49 +208,29 @@ test "a script that can't be read is named" with scenarios {
   })
 }
 
+// These show what only the command can: that -k and the file's last byte reach the reader, and that
+// the good lines above a bad one print nothing.
 test "a bad script prints nothing, and its first bad line is named" with scenarios {
   with_tool(() => {
-    expect replay_text("--bits 8 -k 1", "peer 80\npeer c0\n\npeer 10 knows 80 c0\n")
-      == CommandResult {
-        exit_code: 2,
-        stderr: "nearest-peers: line 4: contact c0 doesn't fit, as its bucket holds only 1\n",
-      }
-
-    expect replay_text("", "peer 10\nat 0ms 10 shows\nat 1s 10 leaves\nat 2s 10 finds 8f\n")
-      == CommandResult {
-        exit_code: 2,
-        stderr: "nearest-peers: line 4: peer 10 is away, so it can only return\n",
-      }
-  })
-}
-
-test "a peer can't meet itself or one that's undeclared, or anyone while it's away" with scenarios {
-  with_tool(() => {
-    for (lines, message) in [
-      ("at 0ms 10 meets 80\nat 0ms 10 meets 10", "line 4: peer 10 can't meet itself"),
-      ("at 0ms 10 meets 80\nat 0ms 10 meets 8e", "line 4: peer 8e isn't declared"),
+    for (options, text, message) in [
       (
-        "at 0ms 10 leaves\nat 0ms 80 meets 10\nat 0ms 10 meets 80",
-        "line 5: peer 10 is away, so it can only return",
+        "--bits 8 -k 1",
+        "peer 80\npeer c0\n\npeer 10 knows 80 c0\n",
+        "line 4: contact c0 doesn't fit, as its bucket holds only 1",
+      ),
+      (
+        "",
+        "peer 10 knows 80\npeer 80\r",
+        "line 2: a CR isn't followed by LF, and only LF ends a line",
+      ),
+      (
+        "",
+        "peer 10\nat 0ms 10 shows\nat 1s 10 leaves\nat 2s 10 finds 8f\n",
+        "line 4: peer 10 is away, so it can only return",
       ),
     ] {
-      expect replay_text("", "peer 10\npeer 80\n{lines}\n")
+      expect replay_text(options, text)
         == CommandResult { exit_code: 2, stderr: "nearest-peers: {message}\n" }
-    }
-  })
-}
-
-test "a CR that isn't followed by LF makes its line bad, even in a comment" with scenarios {
-  with_tool(() => {
-    for (text, number) in [
-      ("# incident\rpeer 10\rat 0ms 10 shows\r", 1),
-      ("peer 10\r\nat 0ms 10 shows # then\rat 1s 10 shows\r\n", 2),
-      ("peer 10 knows 80\npeer 80\r", 2),
-    ] {
-      expect replay_text("", text) == CommandResult {
-        exit_code: 2,
-        stderr: "nearest-peers: line {number}: a CR isn't followed by LF, and only LF ends a line\n",
-      }
     }
   })
 }

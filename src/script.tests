@@ -55,6 +55,14 @@ test "a CR either belongs to an LF, or its line is blamed for it" (places: List<
   }
 }
 
+test "a stray CR makes its line bad even in a comment" {
+  (text, number) = each(
+    ("# incident\rpeer 10\rat 0ms 10 shows\r", 1),
+    ("peer 10\r\nat 0ms 10 shows # then\rat 1s 10 shows\r\n", 2),
+  )
+  expect complaint(text) == "line {number}: a CR isn't followed by LF, and only LF ends a line"
+}
+
 test "a time is written as for --timeout" {
   (word, time) = each(("0", 0s), ("1.5s", 1500ms), ("2000us", 2ms), ("1h30m", 90m), ("1d", 24h))
   expect read("peer 1\nat {word} 1 lags {word}").cues
@@ -120,6 +128,7 @@ expect complaint("peer 1\nat 0s 2 shows") == "line 2: peer 2 isn't declared"
 expect complaint("peer 1 knows 0x1") == "line 1: peer 1 can't know itself"
 expect complaint("peer 1 knows a A\npeer a") == "line 1: contact A is given twice"
 expect complaint("peer 1\nat 0s 1 meets 0x01") == "line 2: peer 1 can't meet itself"
+expect complaint("peer 1\nat 0s 1 meets 2") == "line 2: peer 2 isn't declared"
 
 test "each bucket holds only so many contacts" {
   others = "peer 1\npeer 4\npeer 5\npeer 6\npeer 8"
@@ -132,6 +141,7 @@ test "a peer can return if it's away, and do anything else if it isn't" {
   action = each("finds 1", "meets 2", "leaves", "lags 1s", "repeats 1s", "shows")
   left = "peer 1\npeer 2\nat 0s 1 leaves\n"
   expect complaint("{left}at 0s 1 {action}") == "line 4: peer 1 is away, so it can only return"
+  expect complaint("{left}at 0s 2 meets 1") == "none"
   expect complaint("{left}at 0s 2 returns") == "line 4: peer 2 can't return, as it's present"
   expect complaint("{left}at 0s 1 returns\nat 0s 1 {action}") == "none"
 }
