@@ -8,6 +8,12 @@ pub fn pending(events: EventQueue, first: Int = 0) -> List<Scheduled> {
   queued.sorted_by(each => (each.at, each.order))
 }
 
+// The event that `take_next` would give.
+pub fn next(events: EventQueue) -> Scheduled {
+  if events.is_query_timer_next() { return events.query_timers[0] }
+  events.others.peek() else panic("an event is left")
+}
+
 test "a peer's timers are canceled, but not its packets, its later timers or another peer's" {
   timer = Event.timer(each(Timer.ping(8), Timer.query(0, 8)))
   var events = EventQueue()

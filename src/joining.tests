@@ -1,25 +1,24 @@
 import random
 import ./node { Settings }
-
-type Small = Int where 1 <= it <= 4
+import ./test_inputs { Few }
 
 // Each peer is introduced by the one that joined before it.
-fn network_of(peers: [Id], bucket_size: Small, parallel: Small = 2) -> Network {
+fn network_of(peers: [Id], bucket_size: Few, parallel: Few = 2) -> Network {
   settings = Settings { bucket_size, parallel, query_timeout: 1s }
   var world = Network(settings, 1s, random.new(1))
   for at, peer in peers { join(edit world, peer, peers.get(at - 1), 8) }
   world
 }
 
-fn nearest_by_sorting(peers: [Id], searcher: Id, target: Id, count: Small) -> List<Id> {
+fn nearest_by_sorting(peers: [Id], searcher: Id, target: Id, count: Few) -> List<Id> {
   copy peers.filter(peer => peer != searcher).sorted_by(peer => peer ^ target).first_items(count)
 }
 
 test "on a calm network, every peer finds exactly the nearest peers" (
   ids: List<u8>,
   target: u8,
-  bucket_size: Small,
-  parallel: Small,
+  bucket_size: Few,
+  parallel: Few,
 ) {
   peers = Set.of(ids.map(id => u64(id))).keys()
   var world = network_of(peers, bucket_size, parallel)

@@ -1,6 +1,7 @@
 import ./numbers { Positive }
 import ./replay_model
 import ./routing
+import ./test_inputs { Few }
 
 const settings = Settings { bucket_size: 1, parallel: 3, query_timeout: 500ms }
 
@@ -258,7 +259,6 @@ fn check_random_script(
   model
 }
 
-type Few = Int where 1 <= it <= 3
 type Ticks = Int where 1 <= it <= 20
 
 test "any script does no harm, and runs as the plain model does" (

@@ -1,3 +1,5 @@
+import ./test_inputs { Few }
+
 fn table_of(owner: Id, bucket_size: Positive, peers: [Id]) -> Table {
   var routes = Table(owner, bucket_size, 1s)
   for peer in peers { routes.hear(peer) }
@@ -32,13 +34,11 @@ test "nearness is by exclusive or, and not by subtraction" {
   expect routes.page(7, 0, 9) == Page { start: 0, peers: [7, 6, 15, 9, 8], next: none }
 }
 
-type SmallCount = Int where 1 <= it <= 4
-
 test "the pages list every contact once, nearest first" (
   owner: Id,
   peers: List<Id>,
   target: Id,
-  count: SmallCount,
+  count: Few,
 ) {
   routes = table_of(owner, 3, peers)
   var listed = List<Id>(), next: Distance? = 0
