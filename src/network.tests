@@ -3,11 +3,11 @@ import ./test_inputs { Few }
 
 const fixed_latency = Conditions { min_latency: 10ms, max_latency: 10ms }
 
-// Peers 8, 4, 2 and 1 each know only the next one, and every packet takes 10 ms.
-fn chain() -> Network {
+// Peers 8, 4, 2 and 1 each know only the next one, and by default every packet takes 10 ms.
+fn chain(conditions: Conditions = fixed_latency, seed: Int = 1) -> Network {
   settings = Settings { bucket_size: 2, parallel: 2, query_timeout: 100ms }
-  var network = Network(settings, 1s, random.new(1))
-  network.conditions = fixed_latency
+  var network = Network(settings, 1s, random.new(seed))
+  network.conditions = conditions
   network.add(8, [4])
   network.add(4, [2])
   network.add(2, [1])
@@ -84,12 +84,11 @@ test "a reply has to come before its deadline, and not just at it" {
   expect network.search(8, 0, 2).answer.size == found
 }
 
-// When each copy of one packet arrives, if it's sent at time zero.
-fn arrivals(conditions: Conditions, message: Message, seed: Int) -> List<Duration> {
-  var network = Network(chain().settings, 1s, random.new(seed))
-  network.conditions = conditions
-  network.send(8, 4, message)
-  event_queue.pending(network.events).map(queued => queued.at)
+// When each copy of this packet arrives, if peer 8 sends it in a network where nothing else
+// happens.
+fn Network.arrivals(edit self, message: Message) -> List<Duration> {
+  @send(8, 4, message)
+  event_queue.pending(@events).map(queued => queued.at)
 }
 
 fn any_request() -> Message { each(Message.ping, Message.find(0, 1, 0)) }
@@ -100,20 +99,16 @@ fn any_reply() -> Message {
 
 test "both kinds of reply are held up, and neither kind of request" {
   slow = Conditions { ..fixed_latency, slow_percent: 100, slow_delay: 1h }
-  expect arrivals(slow, any_request(), 1) == [10ms]
-  expect arrivals(slow, any_reply(), 1)[0] > 1s
+  var asking = chain(slow), replying = chain(slow)
+  expect asking.arrivals(any_request()) == [10ms]
+  expect replying.arrivals(any_reply())[0] > 1s
 }
 
 test "every kind of packet is repeated" {
   repeating = Conditions { ..fixed_latency, repeat_percent: 100 }
-  expect arrivals(repeating, any_request(), 1) == [10ms, 20ms]
-  expect arrivals(repeating, any_reply(), 1) == [10ms, 20ms]
-}
-
-// The same, if peer 8 sends it in the chain.
-fn Network.arrivals_from_8(edit self, message: Message) -> List<Duration> {
-  @send(8, 4, message)
-  event_queue.pending(@events).map(queued => queued.at)
+  var asking = chain(repeating), replying = chain(repeating)
+  expect asking.arrivals(any_request()) == [10ms, 20ms]
+  expect replying.arrivals(any_reply()) == [10ms, 20ms]
 }
 
 test "a peer's lag holds up its replies, and its repeats follow each of its packets" {
@@ -121,10 +116,10 @@ test "a peer's lag holds up its replies, and its repeats follow each of its pack
   network.set_lag(8, 100ms)
   network.set_repeats(8, 5ms)
   if each(true, false) {
-    expect network.arrivals_from_8(any_request()) == [10ms, 15ms]
+    expect network.arrivals(any_request()) == [10ms, 15ms]
     expect network.tally == Tally { packets: 1, repeated: 1 }
   } else {
-    expect network.arrivals_from_8(any_reply()) == [110ms, 115ms]
+    expect network.arrivals(any_reply()) == [110ms, 115ms]
     expect network.tally == Tally { packets: 1, slow: 1, repeated: 1 }
   }
 }
@@ -144,7 +139,7 @@ test "a peer's faults are its own, and end when they're set to zero or it restar
     network.add(8, [])
   }
 
-  expect network.arrivals_from_8(any_reply()) == [10ms]
+  expect network.arrivals(any_reply()) == [10ms]
   expect network.tally.slow == 0 and network.tally.repeated == 0
 }
 
@@ -181,7 +176,8 @@ test "the share of packets that are slow or repeated is the one asked for" {
 test "the slowest round trip is the longest that a ping can wait" {
   slow = Conditions { min_latency: 1ms, max_latency: 2ms, slow_percent: 100, slow_delay: 3ms }
   trips = List.filled_by(200, seed => {
-    arrivals(slow, :ping, seed)[0] + arrivals(slow, :pong, seed + 200)[0]
+    var asking = chain(slow, seed), replying = chain(slow, seed + 200)
+    asking.arrivals(:ping)[0] + replying.arrivals(:pong)[0]
   })
 
   expect trips.min() == 2ms and trips.max() == slow.slowest_round_trip()

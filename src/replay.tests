@@ -126,8 +126,15 @@ test "a challenge takes over the timer of one that sent a ping and ended at that
   expect evictions_of(text + "at 10ms 1 meets b") == [in_1, in_2]
 }
 
+// Which actions a random script has, as how many of the rolls in `random_script` it may draw.
+// Meetings keep handing peers new contacts, so scripts without them are tried as well.
+table Mix      | rolls: Int {
+  every_action | 14
+  no_meetings  | 10
+}
+
 // A busy script for a few peers. Its times are multiples of 10 ms, so that events often coincide.
-fn random_script(seed: Int, bucket_size: Positive, has_meetings: Bool) -> Script {
+fn random_script(seed: Int, bucket_size: Positive, mix: Mix) -> Script {
   var rng = random.new(seed), text = "", away = Set<Id>(), now = 0ms
   peers = rng.sample(List.filled_by(16, at => u64(at)), 2 + rng.below(7))
   for peer in peers {
@@ -152,7 +159,7 @@ fn random_script(seed: Int, bucket_size: Positive, has_meetings: Bool) -> Script
       _ = away.swap_remove(actor)
       "returns"
     } else {
-      match rng.below(if has_meetings { 14 } else { 10 }) {
+      match rng.below(mix.rolls) {
         0 | 1 => {
           away.add(actor)
           "leaves"
@@ -245,12 +252,8 @@ fn expect_own_steps(cues: [Cue], start: Start, steps: [Step], timeout: Duration)
   }
 }
 
-fn check_random_script(
-  seed: Int,
-  chosen: Settings,
-  has_meetings: Bool = false,
-) -> replay_model.Model {
-  given = random_script(seed, chosen.bucket_size, has_meetings)
+fn check_random_script(seed: Int, chosen: Settings, mix: Mix) -> replay_model.Model {
+  given = random_script(seed, chosen.bucket_size, mix)
   var reports = List<Report>()
   tally = run(given, chosen, report => reports.push(report))
   expect_no_harm(given, chosen, reports)
@@ -268,7 +271,7 @@ test "any script does no harm, and runs as the plain model does" (
   timeout: Ticks,
 ) {
   chosen = Settings { bucket_size, parallel, query_timeout: 5ms * timeout }
-  for has_meetings in [false, true] { _ = check_random_script(seed, chosen, has_meetings) }
+  for mix in Mix.all { _ = check_random_script(seed, chosen, mix) }
 }
 
 // The search starts before, during or after the pings, which take 135 to 420 ms.
@@ -312,11 +315,8 @@ test "no timer outlives a restart, whatever peers do in one instant" (acts: List
 }
 
 test "random scripts do put the rules to the test" {
-  models = List.filled_by(300, seed => check_random_script(seed, Settings {
-    ..settings,
-    query_timeout: 40ms,
-  }))
-
+  (impatient, mix) = (Settings { ..settings, query_timeout: 40ms }, each(Mix.all))
+  models = List.filled_by(300, seed => check_random_script(seed, impatient, mix))
   expect models.sum(model => model.tally.evictions) >= 10
   expect models.sum(model => model.stale_replies) >= 10
   expect models.sum(model => model.reports.count(each => each is :abandoned(_, _, _))) >= 10
@@ -325,8 +325,7 @@ test "random scripts do put the rules to the test" {
 test "random meetings do reach running searches, whose peers then reply or time out" {
   var replies = 0, timeouts = 0
   for seed in 0..300 {
-    model =
-      check_random_script(seed, Settings { ..settings, query_timeout: 40ms }, has_meetings: true)
+    model = check_random_script(seed, Settings { ..settings, query_timeout: 40ms }, :every_action)
     for report in model.reports {
       :answered(_, trace, _) = report else continue
       causes = trace.steps.map(step => step.cause)
