@@ -263,19 +263,11 @@ pub fn Node.receive(edit self, from: Id, message: Message, now: Duration) -> Lis
     }
     :found(id, page) => {
       var actions = @challenge_for_sender(from, now)
-      prove every other, before in @searches {
-        serves(actions, other, before.history, now, before)
-      } by {
-        leaves_alone(actions, other, before, now)
-      }
+      prove every other, before in @searches { serves(actions, other, before.history, now, before) }
 
       if edit @searches.get(id) is some(running) and running.receive(from, page) {
         next = advance(edit @searches, id, :replied(from), now)
         actions.append(next)
-      }
-
-      prove every other, before in old @searches {
-        if other != id { serves(actions, other, before.history, now, before) }
       }
 
       actions

@@ -1,11 +1,6 @@
 // Lemmas for the claims about a node.
 part of node
 
-proof fn leaves_alone(actions: [Action], id: SearchId, running: Search, now: Duration) {
-  require every action in actions { search_of(action) != id }
-  claim serves(actions, id, running.history, now, running)
-}
-
 // A search is still served if other actions come before or after its own. The prover tries this
 // wherever two lists of actions are joined, so the code that joins them needs no steps.
 proof fn other_searches_dont_matter(
