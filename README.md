@@ -1,12 +1,38 @@
 # Nearest Peer Finder
 
-A Kademlia lookup core, a simulated network to run it in, and a command that drives them. For each
-target, the command shows the shrinking shortlist, the peers that timed out and the final answer.
-The network and its faults are drawn from a seed, or replayed from a script.
+This program shows how a peer in a file sharing network finds the peers whose identifiers are nearest a
+target, even while others leave, reply slowly or repeat their packets. It has the rules that each peer
+follows, which are those of a Kademlia lookup, and a simulated network to run them in. You can search a
+random network, or replay an incident from a script of your own. Nothing is sent over a real network.
 
-## Running it
+## How a search works
 
-`stet build` writes the program to tmp/main. Targets are hexadecimal.
+Every peer has an *identifier*, which is a number that's written in hexadecimal. A *target* is a number
+of the same kind. The *distance* between two of them is their bitwise exclusive or. So 8e is at distance
+01 from 8f, but 7f is at distance ff from 80.
+
+A peer knows only some of the others, which are its *contacts*. It keeps them in *buckets*, one for each
+range of distances from itself: 1, 2 to 3, 4 to 7, and so on. A bucket holds at most *k* contacts, which
+is 8 unless you give `-k`. Its *quietest* contact is the one that has gone longest without being heard
+from.
+
+A search looks for the k peers that are nearest a target. Its *candidates* are the peers that it has
+heard of, beginning with the searcher's contacts, and the nearest k of them are its *shortlist*. It sends
+a *query* to a few of those at once. Each replies with a *page* of its own k contacts that are nearest
+the target, and these become candidates too. A peer is asked for its next page if that could change the
+shortlist. A peer that doesn't reply in time has *timed out*, and the next candidate takes its place. The
+search ends when everyone on the shortlist has replied, and no page that could change it is still to
+come. The shortlist is then the *answer*.
+
+A *stranger* is a peer that isn't a contact. It becomes one when it's heard from, if its bucket has room.
+If the bucket is full, the stranger's query or reply starts a *challenge*, in which the quietest contact
+is sent up to three *pings*. A contact that answers with a *pong*, or any other packet, keeps its place.
+One that ignores all three is *evicted*, and the stranger gets in.
+
+## Searching a random network
+
+`stet build` writes the program to tmp/main. This looks for the 4 peers that are nearest beef, among 500
+random ones.
 
 ```
 $ tmp/main -k 4 beef
@@ -34,7 +60,7 @@ In all: 30 packets (1 slow, 2 repeated), 99 departures, 1 eviction
 
 There's a row for each timeout, and for each reply that changed the shortlist. The radius is the
 distance of the farthest peer on the list. It shrinks as nearer peers turn up, and grows again when
-one times out.
+one times out. The last line counts what happened in the whole network.
 
 The line after the answer compares it with what only the simulator knows: the k nearest peers that
 are still there when the search ends. A peer is listed there for one of three reasons.
@@ -44,19 +70,22 @@ are still there when the search ends. A peer is listed there for one of three re
 - It's farther than the whole answer, but a peer in the answer has departed since it replied. The
   search did nothing wrong then. `--slow 0 --seed 2 1cf4` shows this.
 
-`--help` lists the options. Time is simulated, and the same `--seed` gives the same run.
+`--help` lists the options. Among them, `--parallel` sets how many queries a search may wait for at once,
+and `--timeout` how long it waits for each. Time is simulated, and the same `--seed` gives the same run.
 
 ```
 tmp/main --departures 60 --slow 30 --repeats 50 0 8000 ffff   # a rough network
 tmp/main --peers 5000 --bits 32 -k 20 --seed 7 deadbeef       # a larger one
 ```
 
-The exit code is 0 after a run, even if nobody replied, and 2 for a wrong command line. Nearly all of
-the running time goes into joining the peers: about 6 seconds for 10,000 and 45 for 50,000.
+The exit code is 0 after a run, even if nobody replied, and 2 for a wrong command line. The peers first
+*join* the network one at a time, by running searches of their own to fill their buckets. That's nearly
+all of the running time: about 6 seconds for 10,000 peers, and 45 for 50,000.
 
 ## Replaying a script
 
-`--script FILE` runs a network and faults of your own, with nothing random and no joining.
+`--script FILE` runs a network and faults of your own, with nothing random and no joining. To try it,
+save the first part of this as incident.txt.
 
 ```
 $ cat incident.txt
@@ -102,7 +131,7 @@ first. Then come `at TIME PEER` lines, whose times never decrease. Each ends wit
 | `repeats TIME` | Makes each packet that it sends from now on arrive again that much later. `0ms` ends this. |
 | `shows` | Prints its buckets, as in `At 0 ms 10 knows 11 \| 80 c0`: the nearest bucket first, and the quietest contact first in each. |
 
-After `at 100ms 10 meets 8e`:
+A line such as `at 100ms 10 meets 8e` has these effects.
 
 - 8e becomes a contact of 10 if its bucket has room, and is the quietest there. Meeting isn't a sign of
   life, so a peer that's already a contact stays just as it is, even if it's being pinged. A restart
@@ -130,7 +159,7 @@ counts each `leaves` as a departure.
 
 `--bits`, `-k`, `--parallel` and `--timeout` apply. Targets, any other option or an unreadable file
 make it exit with 2. So does a bad script, which prints nothing but the number of its first bad line
-and the reason, on standard error. These are bad:
+and the reason, on standard error. A line is bad if it has any of these.
 
 - A malformed or misplaced line, or an identifier that's wider than `--bits`.
 - A CR that isn't followed by LF, even in a comment.
@@ -162,9 +191,9 @@ the outage, all but 50 of the peers leave first.
   instant, such as two evictions, can change places.
 - A reply from before a restart may make its sender a contact, or start a challenge, like any other
   reply. The reply itself, and the peers that it names, count in no search.
-- Peers don't lie. They only leave, lag and repeat themselves, so a node believes what it's told.
+- Peers don't lie. They only leave, lag and repeat themselves, so a peer believes what it's told.
 - A peer that has replied stays in the answer, even if it then leaves or its next page times out.
-- A running search doesn't learn of a peer just because that peer queries its node.
+- A running search doesn't learn of a peer just because that peer queries the searcher.
 - A query to a peer that has dropped off the shortlist still counts toward `--parallel`, so it can hold
   a search up until it's answered or times out.
 - A query that times out evicts nobody. A departed contact stays until it's challenged, and can cost
@@ -173,24 +202,11 @@ the outage, all but 50 of the peers leave first.
 - Each running search needs memory for every peer that's met: 350 MB for 5,000 searches and 1,000 peers.
 - Identifiers have at most 64 bits.
 
-## How it works
-
-| In src/ | |
-|-|-|
-| bucket, routing | A node's contacts. A stranger gets into a full bucket only if the quietest contact ignores three pings. |
-| search | One lookup. It keeps every candidate, so the next one takes over from any that times out, and a late reply still counts. Replies come in pages, so departed peers in one can't hide the live ones behind them. |
-| node | The rules that each node follows: packets, timers and meetings in, actions out. It does no input or output, so another transport can drive it. |
-| history, node_rules | The rules of a search and a node, as the claims state them. None of it runs. |
-| proofs/ | The reasoning behind the claims, and the proofs that every search ends and that none outlives a restart. |
-| network, joining, scenario | The simulator, how peers join it, and when its faults begin. |
-| script, replay, journal | Reading a script, running it in the simulator, and keeping each search's steps until it's printed. |
-| main, report | The command and its output. |
-
 ## What's proved
 
-These hold for one node, whatever packets, timers and meetings it's given, and in any order. The
-numbers are those of the rules in NOTES.md. A *page* is one reply's worth of a peer's contacts, and a
-*challenge* is the pinging of a contact whose place a stranger wants.
+Stet's prover checks these for every possible input, when you run `stet prove`. They hold for one *node*,
+which is the code that a peer runs, whatever packets, timers and meetings it's given, and in any order.
+The numbers are those of the rules in NOTES.md.
 
 - **Contacts.** A bucket never holds more than k contacts. While it has fewer, any peer that belongs
   in it becomes a contact as soon as the node hears from it or meets it.
@@ -253,27 +269,49 @@ with a timer for pinging itself, which it never sets, or is asked for more than 
 
 ## What's only tested
 
-- The simulator: that it delivers packets and fires timers, holds up both kinds of reply and repeats
-  every kind of packet as often as it's asked to, and traces just the search that it was asked for.
-- That the command's ping timeout outlasts the slowest pong, so that only peers that have really left
-  are evicted. A test has every node search at once under generated mixes of faults, and checks the
-  rules from the packets. Its busy runs have to include a pong slower than three query timeouts.
-- Scripts: reading them, and replaying them. Random scripts are compared with a slow, plain simulator.
-  Their reports are also checked against the script alone: each search is reported exactly once (9), no
-  contact is evicted that was present for one of its pings (1), and every peer that replied was there
-  to be asked during that search (8). A peer that's met during a search is in its answer only if it
-  replied (10), and is left out only if it timed out or the answer is full of nearer ones.
-- That a peer that's met is shown as the quietest contact, even if it had to win its place, that
-  searches take it oldest first, and that one that has already heard of it does nothing.
-- That a peer whose contacts have all left finds a live one that it has met, before or after the pings
-  end, and that no timer outlives a restart.
-- That a search gets no slower as peers time out, and the time and output of an outage with `-k 20`.
-- That without a script, and with no faults, a search finds exactly the nearest peers in the whole
-  network.
-- That however many peers left beforehand, a search misses no live contact of a peer that replied to
-  it, unless its answer is full of nearer ones.
-- That a node challenges its quietest contact, and does evict a silent one.
-- That a search asks its nearest candidates first, and can end without those that have dropped off its
-  shortlist.
-- The `progress` and `evicted` notices, joining, the command line and the printed text, including the
-  peers that weren't found.
+`stet test --scripts` tries the following on chosen and generated inputs, but none of it is proved.
+
+- **Finding the nearest peers.** In a random network with no faults, a search finds exactly the nearest
+  peers in the whole network. However many peers left beforehand, a search misses no live contact of a
+  peer that replied to it, unless its answer is full of nearer ones.
+- **Whom a search asks.** A search asks its nearest candidates first, and can end without those that have
+  dropped off its shortlist.
+- **Challenges.** A node challenges its quietest contact, and does evict one that stays silent. The
+  command's ping timeout outlasts the slowest pong, so only peers that have really left are evicted. One
+  test has every node search at once under generated mixes of faults, and checks the rules from the
+  packets. Its busy runs have to include a pong slower than three query timeouts.
+- **Meetings.** A peer that's met is shown as the quietest contact, even if it had to win its place.
+  Running searches take it oldest first, and one that has already heard of it does nothing. A peer whose
+  contacts have all left finds a live one that it has met, before or after the pings end.
+- **The simulator.** It delivers packets and fires timers in order, and no timer outlives a restart. It
+  holds up both kinds of reply, and repeats every kind of packet, as often as it's asked to. It traces
+  just the search that it was asked for.
+- **Scripts.** A script is read and replayed as this page says, and random ones give the same reports as
+  in a slow, plain simulator. Those reports are also checked against the script alone. Each search is
+  reported exactly once (9), no contact is evicted that was present for one of its pings (1), and every
+  peer that replied was there to be asked during that search (8). A peer that's met during a search is in
+  its answer only if it replied (10), and is left out only if it timed out or the answer is full of
+  nearer ones.
+- **Speed.** A search gets no slower as peers time out. An outage with `-k 20` prints what it always has,
+  in under 75 seconds.
+- **The command.** Tests cover joining, the command line, a node's reports of progress and evictions, and
+  the printed text, including the peers that weren't found.
+
+## Where things are
+
+| In src/ | What it has |
+|-|-|
+| ids, numbers | Identifiers, distance, and the ranges of counts and shares. |
+| bucket, routing | A node's contacts, and the challenges to them. |
+| search | One search, with its candidates and their pages. |
+| node | The rules that each peer follows. It's told of packets, timers and meetings, and returns actions. It does no input or output, so another transport can drive it. |
+| history, node_rules | The rules of a search and a node, as the claims state them. None of it runs. |
+| proofs/ | The reasoning behind the claims, and the proofs that every search ends and that none outlives a restart. |
+| network, event_queue | The simulator, and the events that have yet to happen in it. |
+| scenario, joining | The random network: how peers join it, and when its faults begin. |
+| script, replay, journal | Reading a script, running it in the simulator, and keeping each search's steps until it's printed. |
+| main, report | The command and its output. |
+
+A module's tests are in the .tests file of the same name. src/replays/ has whole scripts with their exact
+output, by subject. src/audit.tests checks the rules from the packets, and src/replay_model.tests is the
+plain simulator. The scripts in test/ run the built program on large inputs.
